@@ -1,0 +1,71 @@
+import ./helpers { beds_of, finished_trial, village }
+
+// The model again, a week at a time and with no way to pause.
+fn plain_beds(model: Model, number: Int) -> Int {
+  var rng = random.stream(model.seed, number)
+  var healthy = model.population - model.first_cases, cases = Int(model.first_cases), busiest = 0
+  while cases > 0 {
+    var new_cases = 0, admitted = 0
+    for _ in 0..cases {
+      for _ in 0..10 {
+        if healthy > 0
+            and Int(rng.next() % u64(1000 * model.population)) < model.spread.units * healthy {
+          healthy -= 1
+          new_cases += 1
+        }
+      }
+
+      if Int(rng.next() % 100) < model.admitted_percent { admitted += 1 }
+    }
+
+    busiest = max(busiest, admitted)
+    cases = new_cases
+  }
+
+  busiest
+}
+
+test "a trial gives the plain model's result, wherever it pauses" (
+  seed: Int,
+  number: Int,
+  spread: Spread,
+  admitted_percent: Percent,
+  pauses: List<u8>,
+) {
+  model = Model { population: 300, first_cases: 2, spread, admitted_percent, seed }
+  var trial = Trial.start(model, number)
+  for steps in pauses { trial.advance(steps) }
+  trial.advance(300)
+  expect trial.beds() == plain_beds(model, number)
+}
+
+test "an unfinished trial has no result" {
+  var trial = Trial.start(Model { ..village, first_cases: 5 }, 1)
+  expect trial.advance(4) == 4
+  expect trial.steps() == 4 and trial.beds() is none
+}
+
+test "outbreaks whose results are certain" {
+  expect beds_of(Model { ..village, admitted_percent: 0 }, 1) == 0
+  expect beds_of(Model { ..village, first_cases: 7, spread: 0, admitted_percent: 100 }, 1) == 7
+  expect beds_of(Model { ..village, first_cases: 60, admitted_percent: 100 }, 1) == 60
+}
+
+test "with a spread of 0.5, a case leads to two cases in all, on average" {
+  model = Model { ..village, population: 1_000_000, spread: 0.5 }
+  var cases = 0
+  for number in 1..=4000 { cases += finished_trial(model, number).steps() }
+  expect 7600 <= cases <= 8400
+}
+
+test "a trial takes at least a step for each bed, so a busy one is never quick" {
+  for number in 1..=200 {
+    trial = finished_trial(village, number)
+    expect trial.beds() is some(beds) and beds <= trial.steps()
+  }
+}
+
+test "a surge is rounded up to whole beds" {
+  expect village.surge_beds() == 15
+  expect Model { ..village, admitted_percent: 1 }.surge_beds() == 1
+}

@@ -1,0 +1,21 @@
+// What the tests of several modules share.
+import ./clinic { Model, People, Trial }
+
+// Some of its outbreaks die out at once, and the others reach most of the village.
+pub const village = Model {
+  population: 60,
+  first_cases: 1,
+  spread: 1.8,
+  admitted_percent: 25,
+  seed: 1,
+}
+
+pub fn finished_trial(model: Model, number: Int) -> Trial {
+  var trial = Trial.start(model, number)
+  trial.advance(model.population)
+  trial
+}
+
+pub fn beds_of(model: Model, number: Int) -> People {
+  finished_trial(model, number).beds() else panic("nobody falls ill twice")
+}
