@@ -1,5 +1,6 @@
 // What the tests of several modules share.
 import ./clinic { Model, People, Trial }
+import ./stopping { Margin, MaxTrials, Scenario }
 
 // Some of its outbreaks die out at once, and the others reach most of the village.
 pub const village = Model {
@@ -18,4 +19,8 @@ pub fn finished_trial(model: Model, number: Int) -> Trial {
 
 pub fn beds_of(model: Model, number: Int) -> People {
   finished_trial(model, number).beds() else panic("nobody falls ill twice")
+}
+
+pub fn village_scenario(margin: Margin, max_trials: MaxTrials = 1000) -> Scenario {
+  Scenario { name: "village", model: village, margin, max_trials }
 }

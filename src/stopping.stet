@@ -1,0 +1,91 @@
+// When a scenario has had enough trials. The rule sees only the results, and uses whole numbers so
+// that no rounding can move the stopping point.
+import ./clinic { Hundredths, Model, People }
+
+// With fewer trials than this, a 95% margin means little.
+pub const min_trials = 30
+
+// This keeps the rule's products inside an i128.
+pub const trial_limit = 1_000_000
+
+// A 95% margin is 1.96 standard errors.
+const z_hundredths = 196
+
+pub type TrialCount = Int where 0 <= it <= trial_limit
+pub type MaxTrials = Int where min_trials <= it <= trial_limit, "has to be from 30 to 1,000,000"
+pub type Margin = Hundredths where 0.01 <= it <= 1_000_000, "has to be from 0.01 to 1,000,000"
+
+// What to estimate, and how closely.
+pub data Scenario { name: Text, model: Model, margin: Margin, max_trials: MaxTrials }
+
+// Why a scenario stopped.
+pub type Verdict = settled | out_of_trials
+
+// The sums of some trials' results.
+pub data Tally { count: TrialCount = 0, total: Int = 0, squares: Int = 0 }
+  where 0 <= total <= count * clinic.max_population,
+    0 <= squares <= count * clinic.max_population * clinic.max_population
+
+pub fn Tally.plus(self, beds: People) -> Tally {
+  require @count < trial_limit
+
+  Tally { count: @count + 1, total: @total + beds, squares: @squares + beds * beds }
+}
+
+// The count times the sum of squared distances from the mean. It includes one made-up trial that's
+// a whole surge from the mean, or a streak of outbreaks that die out would pass for a precise zero.
+fn Tally.scatter(self, model: Model) -> i128 {
+  surge = model.surge_beds()
+  i128(@count) * (@squares + surge * surge) - i128(@total) * @total
+}
+
+// Divide the scatter by this to get the square of the standard error.
+fn Tally.divisor(self) -> Int { @count * @count * (@count - 1) }
+
+// Says that 1.96 * sqrt(variance / count) is within the margin, with both sides squared and the
+// divisions multiplied out.
+pub spec fn is_precise(scenario: Scenario, count: Int, total: Int, squares: Int) -> Bool {
+  surge = (scenario.model.population * scenario.model.admitted_percent + 99) / 100
+  margin = scenario.margin.units
+  count >= 30
+    and 196 * 196 * (count * (squares + surge * surge) - total * total)
+      <= margin * margin * (count * count * (count - 1))
+}
+
+// Returns none if the scenario needs more trials.
+pub fn Tally.verdict(self, scenario: Scenario) -> Verdict? {
+  claim (result == :settled) == is_precise(scenario, @count, @total, @squares)
+  claim (result is none) == (result != :settled and @count < scenario.max_trials)
+
+  margin = i128(scenario.margin.units)
+  is_tight = z_hundredths * z_hundredths * @scatter(scenario.model) <= margin * margin * @divisor()
+  if @count >= min_trials and is_tight { return :settled }
+  if @count >= scenario.max_trials { :out_of_trials } else { none }
+}
+
+pub fn Tally.mean(self) -> Hundredths {
+  require @count > 0
+
+  Hundredths.from_ratio(@total, @count, :half_up) else panic("a mean is at most the population")
+}
+
+// The 95% margin of the mean. It's rounded up, so it never looks tighter than it is.
+pub fn Tally.margin(self, model: Model) -> Hundredths {
+  require @count > 1
+
+  square = Int((z_hundredths * z_hundredths * @scatter(model) + @divisor() - 1) / @divisor())
+  root = square.isqrt()
+  Hundredths.units(if root * root < square { root + 1 } else { root })
+}
+
+// How loose the estimate is likely to be after this many trials, as the square of its margin over
+// the margin that's wanted. This only steers effort, so floats will do.
+pub fn Tally.looseness(self, scenario: Scenario, trials: TrialCount) -> F64 {
+  variance = if @count < 2 {
+    F64(scenario.model.surge_beds()).powi(2)
+  } else {
+    F64(@scatter(scenario.model)) / F64(@count * (@count - 1))
+  }
+
+  (F64(z_hundredths) / F64(scenario.margin.units)).powi(2) * variance / F64(max(trials, 1))
+}

@@ -1,0 +1,85 @@
+import ./helpers { beds_of, village, village_scenario }
+
+fn tally_of(results: [People]) -> Tally {
+  var tally = Tally {}
+  for beds in results { tally = tally.plus(beds) }
+  tally
+}
+
+fn repeated(beds: People, count: Size) -> Tally { tally_of(List.filled(count, beds)) }
+
+// The margin as a textbook would work it out, with the village's surge of 15 beds.
+fn textbook_margin(results: [People]) -> F64 {
+  count = F64(results.size)
+  mean = F64(results.sum()) / count
+  var distances = 15.0 * 15.0
+  for beds in results { distances += (F64(beds) - mean).powi(2) }
+  1.96 * (distances / (count - 1.0) / count).sqrt()
+}
+
+test "the margin is the textbook's, and is the tightest that settles" (drawn: [u8; 40]) {
+  results: List<People> = drawn.map(beds => People(beds))
+  tally = tally_of(results)
+  margin = tally.margin(village)
+  excess = F64(margin.units) / 100.0 - textbook_margin(results)
+  expect -1e-9 < excess < 0.01
+  expect tally.verdict(village_scenario(margin)) == :settled
+  expect tally.verdict(village_scenario(margin - 0.01)) is none
+}
+
+test "nothing settles before the 30th trial" {
+  expect repeated(4, each(0..30)).verdict(village_scenario(1000)) is none
+  expect repeated(4, 30).verdict(village_scenario(1000)) == :settled
+}
+
+test "a streak of zeros isn't taken for a precise answer" {
+  // 1.96 * 15 / sqrt(n * (n - 1)) first drops below 0.1 at 295.
+  expect repeated(0, 294).verdict(village_scenario(0.1)) is none
+  expect repeated(0, 295).verdict(village_scenario(0.1)) == :settled
+}
+
+test "the last trial allowed stops a scenario, and may still settle it" {
+  expect repeated(0, 39).verdict(village_scenario(0.1, 40)) is none
+  expect repeated(0, 40).verdict(village_scenario(0.1, 40)) == :out_of_trials
+  expect repeated(0, 295).verdict(village_scenario(0.1, 295)) == :settled
+}
+
+test "the mean is rounded to the nearest hundredth" {
+  expect tally_of([0, 0, 1]).mean() == 0.33
+  expect tally_of([0, 1, 1]).mean() == 0.67
+}
+
+test "the largest numbers fit" {
+  model = Model { ..village, population: 1_000_000, admitted_percent: 100 }
+  scenario = Scenario { name: "", model, margin: 1_000_000, max_trials: 1_000_000 }
+  half_full = Tally { count: 1_000_000, total: 500_000_000_000, squares: 500_000_000_000_000_000 }
+  expect half_full.verdict(scenario) == :settled
+  expect half_full.verdict(Scenario { ..scenario, margin: 0.01 }) == :out_of_trials
+  expect half_full.mean() == 500_000 and half_full.margin(model) == 980.01
+  expect tally_of([0, 1_000_000]).margin(model) == 1_697_409.80
+}
+
+test "more trials, or a wider margin, make a scenario less loose" {
+  tally = repeated(3, each(0, 1, 50))
+  expect tally.looseness(village_scenario(1), 60) > tally.looseness(village_scenario(1), 61)
+  expect tally.looseness(village_scenario(1), 60) > tally.looseness(village_scenario(2), 60)
+}
+
+test "settled estimates are within their margin of the truth about 95 times in 100" {
+  set_time_limit(120s)
+  var long_run = Tally {}
+  for number in 1..=20_000 { long_run = long_run.plus(beds_of(village, number)) }
+
+  var hits = 0
+  for seed in 2..202 {
+    scenario = Scenario { ..village_scenario(0.5), model: Model { ..village, seed } }
+    var tally = Tally {}
+    while tally.verdict(scenario) is none {
+      tally = tally.plus(beds_of(scenario.model, tally.count + 1))
+    }
+
+    if (tally.mean() - long_run.mean()).abs() <= 0.5 { hits += 1 }
+  }
+
+  expect hits >= 186
+}
