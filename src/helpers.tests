@@ -1,6 +1,6 @@
 // What the tests of several modules share.
 import ./clinic { Model, People, Trial }
-import ./stopping { Margin, MaxTrials, Scenario }
+import ./stopping { Margin, MaxTrials, Scenario, Tally }
 
 // Some of its outbreaks die out at once, and the others reach most of the village.
 pub const village = Model {
@@ -23,4 +23,16 @@ pub fn beds_of(model: Model, number: Int) -> People {
 
 pub fn village_scenario(margin: Margin, max_trials: MaxTrials = 1000) -> Scenario {
   Scenario { name: "village", model: village, margin, max_trials }
+}
+
+// What one person would get by running trials 1, 2, 3 and so on until the rule says to stop.
+pub fn results_alone(scenario: Scenario) -> List<People> {
+  var results = List<People>(), tally = Tally {}
+  while tally.verdict(scenario) is none {
+    beds = beds_of(scenario.model, results.size + 1)
+    results.push(beds)
+    tally = tally.plus(beds)
+  }
+
+  results
 }

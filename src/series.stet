@@ -1,0 +1,82 @@
+// One scenario's results. They may arrive in any order and any number of times, but they count
+// strictly by trial number, and the stopping rule is asked after each one.
+import ./clinic { People, Trial, true_beds }
+import ./stopping { Scenario, Tally, Verdict, is_precise }
+
+pub spec fn sum_of_squares(results: [People]) -> Int { results.sum(beds => beds * beds) }
+
+pub spec fn is_enough(scenario: Scenario, results: [People]) -> Bool {
+  results.size >= scenario.max_trials
+    or is_precise(scenario, results.size, results.sum(), sum_of_squares(results))
+}
+
+pub type Series {
+  pub readonly scenario: Scenario,
+  pub readonly results: List<People> = [],  // of trials 1, 2, 3 and so on
+  pub readonly tally: Tally = Tally {},
+  early: Map<Int, People> = Map(),  // by trial number, waiting for an earlier trial
+}
+  // The results are those of an unbroken run of trials, from the first.
+  claim every at, beds in @results { beds == true_beds(@scenario.model, at + 1) }
+  claim every number, beds in @early { beds == true_beds(@scenario.model, number) }
+
+  // The tally has those results and no others.
+  claim @tally.count == @results.size
+  claim @tally.total == @results.sum() and @tally.squares == sum_of_squares(@results)
+
+  // The run never goes past the first point at which it's enough.
+  claim every size in 0..@results.size { not is_enough(@scenario, @results[..size]) }
+
+  // A result doesn't wait once its turn has come.
+  claim is_enough(@scenario, @results) or not @early.has(@results.size + 1)
+
+pub fn Series.new(scenario: Scenario) -> Series {
+  claim result.scenario == scenario and result.results.is_empty()
+
+  Series { scenario }
+}
+
+// Returns none while more trials are needed.
+pub fn Series.verdict(self) -> Verdict? {
+  claim (result is not none) == is_enough(@scenario, @results)
+  claim (result == :settled)
+    == is_precise(@scenario, @results.size, @results.sum(), sum_of_squares(@results))
+
+  @tally.verdict(@scenario)
+}
+
+pub fn Series.has_stopped(self) -> Bool { @verdict() is not none }
+
+// Whether this trial's result is still of any use.
+pub fn Series.needs(self, number: Int) -> Bool {
+  not @has_stopped() and number > @results.size and not @early.has(number)
+}
+
+pub fn Series.record(edit self, trial: Trial) {
+  require trial.model == @scenario.model, trial.is_finished()
+  claim @scenario == old @scenario
+
+  // This trial is crossed off, and no other is unless the series stops.
+  claim every number: Int {
+    @needs(number) == ((old self).needs(number) and number != trial.number and not @has_stopped())
+  }
+
+  if not @needs(trial.number) { return }
+  @early[trial.number] = trial.beds() else panic("the trial is finished")
+  while @tally.verdict(@scenario) is none {
+    invariant every number: Int {
+      (number > @results.size and not @early.has(number))
+        == ((old self).needs(number) and number != trial.number)
+    }
+
+    beds = @early.swap_remove(@results.size + 1) else break
+    @results.push(beds)
+    @tally = @tally.plus(beds)
+  }
+}
+
+// Two series for one scenario stop at the same trial with the same results, however those arrived.
+pub proof fn arrival_order_is_ignored(a: Series, b: Series) {
+  require a.scenario == b.scenario, a.has_stopped(), b.has_stopped()
+  claim a.results == b.results and a.tally == b.tally and a.verdict() == b.verdict()
+}

@@ -1,0 +1,39 @@
+import ./helpers { beds_of, finished_trial, results_alone, village, village_scenario }
+
+fn Series.finish(edit self, number: Int) { @record(finished_trial(village, number)) }
+
+test "a result doesn't count until every earlier one has" {
+  var series = Series(village_scenario(1))
+  for number in [2, 3, 5] { series.finish(number) }
+  expect series.results.is_empty()
+  expect series.needs(1) and not series.needs(2) and series.needs(4)
+
+  series.finish(1)
+  expect series.results == [beds_of(village, 1), beds_of(village, 2), beds_of(village, 3)]
+}
+
+test "order and repeats don't change where it stops" (first_to_arrive: List<u8>) {
+  scenario = village_scenario(each(0.1, 0.7), max_trials: 100)
+  var series = Series(scenario)
+  for number in first_to_arrive { series.finish(number) }
+  for number in reverse 1..101 { series.finish(number) }
+  expect series.has_stopped()
+  expect series.results == results_alone(scenario)
+}
+
+test "quick trials don't crowd out slow ones, as they would in a plain average" {
+  scenario = village_scenario(0.5)
+  var trials = List.filled_by(500, at => finished_trial(village, at + 1))
+  trials.sort_by(trial => trial.steps())
+
+  var series = Series(scenario)
+  for trial in trials { series.record(trial) }
+  expect series.results == results_alone(scenario)
+
+  var quickest = Tally {}
+  for trial in trials.first_items(series.results.size) {
+    quickest = quickest.plus(beds_of(village, trial.number))
+  }
+
+  expect quickest.mean() * 2 < series.tally.mean()
+}
