@@ -1,5 +1,6 @@
 // What the tests of several modules share.
 import ./clinic { Model, People, Trial }
+import ./protocol { Job }
 import ./stopping { Margin, MaxTrials, Scenario, Tally }
 
 // Some of its outbreaks die out at once, and the others reach most of the village.
@@ -35,4 +36,18 @@ pub fn results_alone(scenario: Scenario) -> List<People> {
   }
 
   results
+}
+
+// Everyone is ill from the start, so each of its trials takes exactly 60 steps.
+pub const stricken = Model { ..village, first_cases: 60 }
+
+pub fn trial_after(steps: Size, number: Int) -> Trial {
+  var trial = Trial.start(stricken, number)
+  trial.advance(steps)
+  trial
+}
+
+// Each job's trial number, and how many steps it has taken.
+pub fn progress(jobs: [Job]) -> List<(Int, Int)> {
+  jobs.map(job => (job.trial.number, Int(job.trial.steps())))
 }
