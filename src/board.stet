@@ -1,0 +1,88 @@
+// The coordinator's record of one scenario: its results so far, and the trials that are still open.
+import ./clinic { Trial }
+import ./protocol { WorkerId }
+import ./series { Series }
+import ./stopping { Scenario, TrialCount }
+
+// A trial as it was last saved. It has no holder while it waits to be inherited.
+pub data OpenTrial { saved: Trial, holder: WorkerId? }
+
+pub type Board {
+  pub readonly series: Series,
+  pub readonly issued: TrialCount = 0,             // trials 1 to this one have been handed out
+  pub readonly open: Map<Int, OpenTrial> = Map(),  // by trial number
+}
+  // No trial is forgotten: each one that was handed out stays open for as long as it's needed.
+  claim every number: Int {
+    @open.has(number) == (number <= @issued and @series.needs(number))
+  }
+  claim every number, entry in @open {
+    entry.saved.number == number and entry.saved.model == @series.scenario.model
+  }
+
+pub fn Board.new(scenario: Scenario) -> Board {
+  claim result.series.scenario == scenario
+
+  Board { series: Series(scenario) }
+}
+
+// `max_lead` limits how far the trials may run ahead of the unbroken run, and so how much work is
+// wasted when it stops.
+pub fn Board.can_issue(self, max_lead: Int) -> Bool {
+  @series.needs(@issued + 1)
+    and @issued < @series.scenario.max_trials
+    and @issued - @series.results.size < max_lead
+}
+
+// Trials that are still out count too, or every idle worker would rush to the same scenario.
+pub fn Board.looseness(self) -> F64 { @series.tally.looseness(@series.scenario, @issued) }
+
+// Opens the next trial in number order.
+pub fn Board.issue(edit self, holder: WorkerId) -> Trial {
+  require @series.needs(@issued + 1), @issued < @series.scenario.max_trials
+  claim identical(@series, old @series)
+  claim result.number == old @issued + 1 and @issued == result.number
+
+  trial = Trial.start(@series.scenario.model, @issued + 1)
+  @open[trial.number] = OpenTrial { saved: trial, holder }
+  @issued += 1
+  trial
+}
+
+// Every copy of a trial takes the same path, so progress is welcome from any worker, even one that
+// has lost the trial to another.
+pub fn Board.save(edit self, trial: Trial) {
+  require trial.model == @series.scenario.model
+  claim @series.scenario == old @series.scenario
+
+  // Saved progress never goes backward, and this trial's is kept unless it's no longer needed.
+  claim every number, entry in @open { entry.saved.steps() >= (old @open)[number].saved.steps() }
+  claim if @open.get(trial.number) is some(entry) {
+    entry.saved.steps() >= trial.steps() and not trial.is_finished()
+  }
+
+  edit entry = @open.get(trial.number) else return
+  if trial.is_finished() {
+    @open.swap_remove(trial.number)
+    @series.record(trial)
+    if @series.has_stopped() { @open.clear() }
+  } else if trial.steps() > entry.saved.steps() {
+    entry.saved = trial
+  }
+}
+
+pub fn Board.set_holder(edit self, number: Int, holder: WorkerId?) {
+  require @open.has(number)
+  claim identical(@series, old @series)
+  claim every key, entry in @open { identical(entry.saved, (old @open)[key].saved) }
+
+  @open[number].holder = holder
+}
+
+// The numbers of the trials that have this holder, lowest first.
+pub fn Board.held_by(self, holder: WorkerId?) -> List<Int> {
+  var numbers =
+    @open.filter_map((number, entry) => if entry.holder == holder { number } else { none })
+  numbers.sort()
+  numbers
+}

@@ -1,0 +1,55 @@
+import ./helpers { stricken, trial_after, village_scenario }
+import ./stopping
+
+// Trials 1 to `issued` are with worker 7, and the scenario settles at its 30th.
+fn board_with(issued: Int, max_trials: stopping.MaxTrials = 1000) -> Board {
+  var board = Board(Scenario { ..village_scenario(100, max_trials), model: stricken })
+  for number in 1..=issued { expect board.issue(7).number == number }
+  board
+}
+
+test "only progress that's further along is saved" {
+  var board = board_with(1)
+  for steps in [10, 40, 20] { board.save(trial_after(Size(steps), 1)) }
+  expect board.open[1].saved.steps() == 40
+}
+
+test "a finished trial closes, and a late checkpoint doesn't reopen it" {
+  var board = board_with(3)
+  board.save(trial_after(60, 1))
+  board.save(trial_after(10, 1))
+  expect board.held_by(7) == [2, 3] and board.series.results.size == 1
+}
+
+test "a trial that was never handed out is ignored" {
+  var board = board_with(0)
+  board.save(trial_after(60, 1))
+  expect board.series.results.is_empty() and board.issue(7).number == 1
+}
+
+test "a trial keeps its progress when it changes hands" {
+  var board = board_with(2)
+  board.save(trial_after(25, 2))
+  board.set_holder(2, none)
+  expect board.held_by(7) == [1] and board.held_by(none) == [2]
+  expect board.open[2].saved.steps() == 25
+}
+
+test "trials run only so far ahead of a slow one" {
+  var board = board_with(3)
+  for number in 2..=3 { board.save(trial_after(60, number)) }
+  expect not board.can_issue(3) and board.can_issue(4)
+  board.save(trial_after(60, 1))
+  expect board.can_issue(1)
+}
+
+test "no more than the most trials allowed are handed out" {
+  expect board_with(29, max_trials: 30).can_issue(100)
+  expect not board_with(30, max_trials: 30).can_issue(100)
+}
+
+test "stopping calls off the trials that are still out" {
+  var board = board_with(35)
+  for number in 1..=30 { board.save(trial_after(60, number)) }
+  expect board.open.is_empty() and not board.can_issue(100)
+}
