@@ -1,0 +1,103 @@
+// The rules that the coordinator follows. Timing decides who works on what, but it can't reach an
+// estimate, which only a Series makes.
+import ./board { Board }
+import ./protocol { Job, Orders, Status, Tick, WorkerId, lease_ticks }
+import ./stopping { Scenario }
+
+pub data Policy {
+  batch: Int,     // how many trials a worker holds at once
+  max_lead: Int,  // how far a scenario's trials may run ahead of its unbroken run
+} where batch >= 1, max_lead >= 1
+
+pub type Coordinator {
+  policy: Policy,
+  pub readonly boards: List<Board>,  // one for each scenario
+  last_heard: Map<WorkerId, Tick> = Map(),
+}
+
+pub fn Coordinator.new(scenarios: [Scenario], policy: Policy) -> Coordinator {
+  Coordinator { policy, boards: scenarios.map(scenario => Board(scenario)) }
+}
+
+pub fn Coordinator.is_done(self) -> Bool { @boards.all(board => board.series.has_stopped()) }
+
+// Saves what the worker has done, tops up its batch, and returns all that it should now hold.
+pub fn Coordinator.receive(edit self, now: Tick, status: Status) -> Orders {
+  worker = status.worker
+  @last_heard[worker] = now
+  for job in status.jobs { @save(worker, job) }
+
+  var jobs = @jobs_held_by(worker)
+  while jobs.size < @policy.batch { jobs.push(@inherit(worker) else @issue(worker) else break) }
+
+  Orders { worker, sent_at: now, jobs }
+}
+
+// Frees the trials of every worker that has been silent for too long.
+pub fn Coordinator.tick(edit self, now: Tick) {
+  silent =
+    @last_heard.filter_map((worker, heard) => if now - heard > lease_ticks { worker } else { none })
+  for worker in silent {
+    @last_heard.swap_remove(worker)
+    for edit board in @boards {
+      for number in board.held_by(worker) { board.set_holder(number, none) }
+    }
+  }
+}
+
+fn Coordinator.save(edit self, worker: WorkerId, job: Job) {
+  edit board = @boards[job.scenario]
+  board.save(job.trial)
+
+  // A worker that was only out of touch keeps its trial, unless another has taken it meanwhile.
+  if board.open.get(job.trial.number) is some(entry) and entry.holder is none {
+    board.set_holder(job.trial.number, worker)
+  }
+}
+
+fn Coordinator.jobs_held_by(self, worker: WorkerId) -> List<Job> {
+  var jobs = List<Job>()
+  for scenario, board in @boards {
+    for number in board.held_by(worker) {
+      jobs.push(Job { scenario, trial: board.open[number].saved })
+    }
+  }
+
+  jobs
+}
+
+// An abandoned trial holds up every result after it, so it goes out before any new one.
+fn Coordinator.inherit(edit self, worker: WorkerId) -> Job? {
+  for scenario, edit board in @boards {
+    number = board.held_by(none).first() else continue
+    board.set_holder(number, worker)
+    return Job { scenario, trial: board.open[number].saved }
+  }
+
+  none
+}
+
+fn Coordinator.issue(edit self, worker: WorkerId) -> Job? {
+  scenario = try @loosest()
+  Job { scenario, trial: @boards[scenario].issue(worker) }
+}
+
+// The loosest scenario that has room for another trial. A tie goes to the earlier one.
+fn Coordinator.loosest(self) -> Size? {
+  claim (result is none) == @boards.all(board => not board.can_issue(@policy.max_lead))
+  claim if result is some(at) {
+    at < @boards.size and @boards[at].can_issue(@policy.max_lead)
+  }
+
+  var best: Size? = none, highest = 0.0
+  for at, board in @boards {
+    if not board.can_issue(@policy.max_lead) { continue }
+    looseness = board.looseness()
+    if best is none or looseness > highest {
+      best = at
+      highest = looseness
+    }
+  }
+
+  best
+}

@@ -1,0 +1,140 @@
+import ./clinic { Model }
+import ./helpers {
+  finished_trial, progress, results_alone, stricken, trial_after, village_scenario,
+}
+import ./worker { Worker }
+
+fn one_scenario() -> Coordinator {
+  Coordinator([Scenario { ..village_scenario(1), model: stricken }], Policy {
+    batch: 2,
+    max_lead: 9,
+  })
+}
+
+// Each pair, in and out, is a trial's number and its steps.
+fn Coordinator.hear(
+  edit self,
+  now: Tick,
+  worker: WorkerId,
+  trials: [(Int, Size)],
+) -> List<(Int, Int)> {
+  @tick(now)
+  jobs = trials.map(((number, steps)) => Job { scenario: 0, trial: trial_after(steps, number) })
+  progress(@receive(now, Status { worker, jobs }).jobs)
+}
+
+test "workers get batches in number order, and are topped up as they finish" {
+  var coordinator = one_scenario()
+  expect coordinator.hear(0, 1, []) == [(1, 0), (2, 0)]
+  expect coordinator.hear(0, 2, []) == [(3, 0), (4, 0)]
+  expect coordinator.hear(5, 1, [(1, 60), (2, 8)]) == [(2, 8), (5, 0)]
+}
+
+test "a worker that lost its orders, or its memory, gets the same trials again" {
+  var coordinator = one_scenario()
+  _ = coordinator.hear(0, 1, [])
+  _ = coordinator.hear(10, 1, [(1, 25), (2, 0)])
+  expect coordinator.hear(20, 1, []) == [(1, 25), (2, 0)]
+}
+
+test "a silent worker's trials are inherited with their progress, once its lease is over" {
+  var coordinator = one_scenario()
+  _ = coordinator.hear(0, 1, [])
+  _ = coordinator.hear(10, 1, [(1, 25), (2, 0)])
+  expect coordinator.hear(60, 2, []) == [(3, 0), (4, 0)]
+  expect coordinator.hear(61, 3, []) == [(1, 25), (2, 0)]
+
+  // The first worker turns up again. It has lost the trials, but its work still counts.
+  expect coordinator.hear(62, 1, [(1, 60), (2, 33)]) == [(5, 0), (6, 0)]
+  expect coordinator.hear(63, 3, [(1, 30), (2, 0)]) == [(2, 33), (7, 0)]
+}
+
+test "a worker that turns up again keeps the trials that nobody has taken" {
+  var coordinator = one_scenario()
+  for worker in [1, 2] { _ = coordinator.hear(0, worker, []) }
+  expect coordinator.hear(99, 2, [(3, 9), (4, 0)]) == [(3, 9), (4, 0)]
+}
+
+// The scenarios that the first `count` trials go to, if each is finished at once.
+fn effort(scenarios: [Scenario], count: Int) -> List<Int> {
+  var coordinator = Coordinator(scenarios, Policy { batch: 1, max_lead: 9 }), jobs = List<Job>()
+  for now in 0..count {
+    orders = coordinator.receive(now, Status { worker: 1, jobs })
+    jobs = orders.jobs.map(job => Job {
+      ..job,
+      trial: finished_trial(job.trial.model, job.trial.number),
+    })
+  }
+
+  coordinator.boards.map(board => Int(board.issued))
+}
+
+// These two run for long enough that the margin's made-up trial no longer weighs much.
+test "half the margin gets about four times the effort" {
+  scenarios = [village_scenario(0.02, 5000), village_scenario(0.01, 5000)]
+  expect effort(scenarios, 5000) is [wide, narrow] and 3 * wide < narrow < 5 * wide
+}
+
+test "effort goes to the scenario whose results vary more" {
+  varied = village_scenario(0.01, 5000)
+  calm = Scenario { ..varied, model: Model { ..varied.model, spread: 0 } }
+  expect effort([calm, varied], 5000) is [few, many] and 4 * few < many
+}
+
+test "a scenario that has stopped gets no more trials" {
+  expect effort([village_scenario(0.01, max_trials: 30), village_scenario(0.1)], 200) == [30, 170]
+}
+
+type Node = Int where 0 <= it <= 2
+
+// What a hostile network and unreliable machines can do. Every message that was ever sent may be
+// delivered at any time, and any number of times.
+type Move =
+  | work(Node, speed: u8)
+  | talk(Node)
+  | deliver_status(which: u8)
+  | deliver_orders(which: u8)
+  | wait(ticks: u8)
+  | crash(Node)
+
+test "after any history of three workers, one survivor reaches a lone runner's answer" (
+  moves: List<Move>,
+  survivor: Node,
+) {
+  scenarios = [village_scenario(1.2), Scenario { ..village_scenario(0.01, 30), model: stricken }]
+  var coordinator = Coordinator(scenarios, Policy { batch: 3, max_lead: 8 })
+  var workers = [Worker(0), Worker(1), Worker(2)]
+  var statuses = List<Status>(), orders = List<Orders>(), now = 0
+  for move in moves {
+    now += 1
+    coordinator.tick(now)
+    match move {
+      :work(id, speed) => if workers[id].tick(now, speed) is some(status) { statuses.push(status) }
+      :talk(id) => {
+        reply = coordinator.receive(now, Status { worker: id, jobs: workers[id].jobs })
+        workers[id].receive(reply)
+        orders.push(reply)
+      }
+      :deliver_status(which) => if not statuses.is_empty() {
+        orders.push(coordinator.receive(now, statuses[Int(which) % statuses.size]))
+      }
+      :deliver_orders(which) => if not orders.is_empty() {
+        late = orders[Int(which) % orders.size]
+        workers[late.worker].receive(late)
+      }
+      :wait(ticks) => now += ticks
+      :crash(id) => workers[id] = Worker(id)
+    }
+  }
+
+  for later in now + 1..now + 300 {
+    coordinator.tick(later)
+    status = workers[survivor].tick(later, 200) else continue
+    workers[survivor].receive(coordinator.receive(later, status))
+  }
+
+  expect coordinator.is_done()
+  for at, board in coordinator.boards {
+    expect board.series.results == results_alone(scenarios[at])
+  }
+}
