@@ -1,0 +1,60 @@
+import ./clinic { Model }
+import ./helpers { results_alone, village, village_scenario }
+
+const ordinary = Setup {
+  workers: 4,
+  slowest: 1,
+  fastest: 40,
+  batch: 3,
+  faults: Faults { loss_percent: 10, repeat_percent: 5, max_delay: 5 },
+  seed: 1,
+}
+
+// One settles early, one settles late, and one runs out of trials.
+fn three_scenarios(seed: Int) -> List<Scenario> {
+  model = Model { ..village, seed }
+  [
+    Scenario { ..village_scenario(2), model: Model { ..model, spread: 0.5 } },
+    Scenario { ..village_scenario(0.6), model },
+    Scenario { ..village_scenario(0.01, 40), model: Model { ..model, spread: 3 } },
+  ]
+}
+
+fn expect_lone_runners_results(scenarios: [Scenario], setup: Setup) {
+  results = run(scenarios, setup).coordinator.boards.map(board => board.series.results)
+  expect results == scenarios.map(scenario => results_alone(scenario))
+}
+
+// A cluster's cost grows with its workers and its delays, so the largest have a test of their own.
+type SmallSetup = Setup where it.workers <= 12 and it.faults.max_delay <= 80
+
+test "whatever the cluster, the results are a lone runner's" (setup: SmallSetup, seed: Int) {
+  set_time_limit(120s)
+  expect_lone_runners_results(three_scenarios(seed), setup)
+}
+
+test "it finishes on the worst network, whose delays are far longer than a lease" {
+  faults = Faults { loss_percent: 90, repeat_percent: 100, max_delay: 1000 }
+  expect_lone_runners_results(three_scenarios(1), Setup { ..ordinary, faults })
+}
+
+test "it finishes with far more workers than trials" {
+  expect_lone_runners_results(three_scenarios(1), Setup { ..ordinary, workers: 1000 })
+}
+
+test "more workers finish sooner" {
+  even = Setup { ..ordinary, slowest: 10, fastest: 10 }
+  one = run(three_scenarios(1), Setup { ..even, workers: 1 })
+  expect 2 * run(three_scenarios(1), even).now < one.now
+}
+
+test "a seed repeats a run exactly" {
+  first = run(three_scenarios(1), ordinary)
+  second = run(three_scenarios(1), ordinary)
+  expect first.now == second.now and first.network.sent == second.network.sent
+  expect first.network.sent != run(three_scenarios(1), Setup { ..ordinary, seed: 2 }).network.sent
+}
+
+test "speeds rise evenly" {
+  expect [1, 2, 3, 4].map(worker => Int(ordinary.speed_of(worker))) == [1, 14, 27, 40]
+}
