@@ -1,9 +1,8 @@
 // Runs a coordinator and its workers on a simulated network, a tick at a time. The nodes learn of
 // each other only through messages.
 import random
-import ./board { Board }
 import ./coordinator { Coordinator, Policy }
-import ./network { Faults, Network }
+import ./network { Delay, Faults, Network }
 import ./protocol { Orders, Status, Tick }
 import ./stopping { Scenario }
 import ./worker { Worker }
@@ -18,6 +17,9 @@ pub type Batch = Int where 1 <= it <= 100, "has to be from 1 to 100"
 // Steps in a tick.
 pub type Speed = Int where 1 <= it <= 1_000_000, "has to be from 1 to 1,000,000"
 
+// A node has to stay up for long enough to save some work, now and then.
+pub type CrashRate = Int where 0 <= it <= 50, "has to be from 0 to 50"
+
 // The machines and their luck. None of this can change an estimate.
 pub data Setup {
   workers: WorkerCount,
@@ -25,6 +27,8 @@ pub data Setup {
   fastest: Speed,
   batch: Batch,
   faults: Faults,
+  crash_rate: CrashRate,  // for each node, in 1,000 ticks
+  max_downtime: Delay,
   seed: Int,
 }
 
@@ -36,11 +40,27 @@ fn Setup.speed_of(self, worker: Int) -> Speed {
 
 type Message = status(Status) | orders(Orders)
 
+// Whether a machine is running. While it's down, it does nothing and hears nothing.
+type Power { back_at: Tick = 0 }
+
+fn Power.is_on(self, now: Tick) -> Bool { now >= @back_at }
+
+// Returns true if the machine crashes at this tick.
+fn Power.may_crash(edit self, now: Tick, setup: Setup, edit rng: random.Rng) -> Bool {
+  if not @is_on(now) or rng.below(1000) >= setup.crash_rate { return false }
+  @back_at = now + rng.between(1, setup.max_downtime)
+  true
+}
+
+type Machine { worker: Worker, power: Power = Power {} }
+
 pub type Cluster {
   setup: Setup,
   pub readonly now: Tick = 0,
   pub readonly coordinator: Coordinator,
-  workers: List<Worker>,
+  coordinator_power: Power = Power {},
+  machines: List<Machine>,
+  crash_rng: random.Rng,
   pub readonly network: Network<Message>,
 }
 
@@ -49,24 +69,41 @@ fn Cluster.new(scenarios: [Scenario], setup: Setup) -> Cluster {
   Cluster {
     setup,
     coordinator: Coordinator(scenarios, policy),
-    workers: List.filled_by(setup.workers, at => Worker(at + 1)),
+    machines: List.filled_by(setup.workers, at => Machine { worker: Worker(at + 1) }),
+    crash_rng: random.stream(setup.seed, 1),
     network: Network<Message>(setup.faults, random.stream(setup.seed, 0)),
   }
 }
 
 fn Cluster.deliver(edit self, message: Message) {
   match message {
-    :status(status) => @network.send(@now, :orders(@coordinator.receive(@now, status)))
-    :orders(orders) => @workers[orders.worker - 1].receive(orders)
+    :status(status) => if @coordinator_power.is_on(@now) {
+      @network.send(@now, :orders(@coordinator.receive(@now, status)))
+    }
+    :orders(orders) => {
+      edit machine = @machines[orders.worker - 1]
+      if machine.power.is_on(@now) { machine.worker.receive(orders) }
+    }
+  }
+}
+
+fn Cluster.crash_some(edit self) {
+  if @coordinator_power.may_crash(@now, @setup, edit @crash_rng) { @coordinator.crash() }
+  for edit machine in @machines {
+    if machine.power.may_crash(@now, @setup, edit @crash_rng) {
+      machine.worker = Worker(machine.worker.id)
+    }
   }
 }
 
 fn Cluster.tick(edit self) {
   @now += 1
+  @crash_some()
   for message in @network.arrivals(@now) { @deliver(message) }
-  @coordinator.tick(@now)
-  for edit worker in @workers {
-    status = worker.tick(@now, @setup.speed_of(worker.id)) else continue
+  if @coordinator_power.is_on(@now) { @coordinator.tick(@now) }
+  for edit machine in @machines {
+    if not machine.power.is_on(@now) { continue }
+    status = machine.worker.tick(@now, @setup.speed_of(machine.worker.id)) else continue
     @network.send(@now, :status(status))
   }
 }

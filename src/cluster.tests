@@ -7,6 +7,8 @@ const ordinary = Setup {
   fastest: 40,
   batch: 3,
   faults: Faults { loss_percent: 10, repeat_percent: 5, max_delay: 5 },
+  crash_rate: 2,
+  max_downtime: 100,
   seed: 1,
 }
 
@@ -38,6 +40,13 @@ test "it finishes on the worst network, whose delays are far longer than a lease
   expect_lone_runners_results(three_scenarios(1), Setup { ..ordinary, faults })
 }
 
+test "saved progress finishes trials that are far longer than any worker stays up" {
+  // A trial takes 600 ticks, and a worker lasts for 20 on average.
+  model = Model { ..village, population: 600, first_cases: 600 }
+  setup = Setup { ..ordinary, fastest: 1, crash_rate: 50, max_downtime: 5 }
+  expect_lone_runners_results([Scenario { ..village_scenario(100), model }], setup)
+}
+
 test "it finishes with far more workers than trials" {
   expect_lone_runners_results(three_scenarios(1), Setup { ..ordinary, workers: 1000 })
 }
@@ -46,6 +55,11 @@ test "more workers finish sooner" {
   even = Setup { ..ordinary, slowest: 10, fastest: 10 }
   one = run(three_scenarios(1), Setup { ..even, workers: 1 })
   expect 2 * run(three_scenarios(1), even).now < one.now
+}
+
+test "crashes cost time" {
+  steady = run(three_scenarios(1), Setup { ..ordinary, crash_rate: 0 })
+  expect 2 * steady.now < run(three_scenarios(1), Setup { ..ordinary, crash_rate: 20 }).now
 }
 
 test "a seed repeats a run exactly" {

@@ -37,11 +37,19 @@ pub fn Coordinator.receive(edit self, now: Tick, status: Status) -> Orders {
 pub fn Coordinator.tick(edit self, now: Tick) {
   silent =
     @last_heard.filter_map((worker, heard) => if now - heard > lease_ticks { worker } else { none })
-  for worker in silent {
-    @last_heard.swap_remove(worker)
-    for edit board in @boards {
-      for number in board.held_by(worker) { board.set_holder(number, none) }
-    }
+  for worker in silent { @release(worker) }
+}
+
+// A crash keeps the results and the saved progress, and loses track of the workers. Their next
+// statuses say who has what.
+pub fn Coordinator.crash(edit self) {
+  for worker in @last_heard.keys() { @release(worker) }
+}
+
+fn Coordinator.release(edit self, worker: WorkerId) {
+  @last_heard.swap_remove(worker)
+  for edit board in @boards {
+    for number in board.held_by(worker) { board.set_holder(number, none) }
   }
 }
 

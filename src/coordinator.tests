@@ -55,7 +55,15 @@ test "a worker that turns up again keeps the trials that nobody has taken" {
   expect coordinator.hear(99, 2, [(3, 9), (4, 0)]) == [(3, 9), (4, 0)]
 }
 
-// The scenarios that the first `count` trials go to, if each is finished at once.
+test "a crash keeps saved progress, and frees every trial" {
+  var coordinator = one_scenario()
+  _ = coordinator.hear(0, 1, [])
+  _ = coordinator.hear(10, 1, [(1, 25), (2, 0)])
+  coordinator.crash()
+  expect coordinator.hear(11, 2, []) == [(1, 25), (2, 0)]
+}
+
+// How many of the first `count` trials go to each scenario, if each is finished at once.
 fn effort(scenarios: [Scenario], count: Int) -> List<Int> {
   var coordinator = Coordinator(scenarios, Policy { batch: 1, max_lead: 9 }), jobs = List<Job>()
   for now in 0..count {
@@ -96,6 +104,7 @@ type Move =
   | deliver_orders(which: u8)
   | wait(ticks: u8)
   | crash(Node)
+  | crash_coordinator
 
 test "after any history of three workers, one survivor reaches a lone runner's answer" (
   moves: List<Move>,
@@ -124,6 +133,7 @@ test "after any history of three workers, one survivor reaches a lone runner's a
       }
       :wait(ticks) => now += ticks
       :crash(id) => workers[id] = Worker(id)
+      :crash_coordinator => coordinator.crash()
     }
   }
 
