@@ -1,0 +1,53 @@
+// Reads a forecast's scenarios from CSV.
+import csv
+import ./clinic { Model, People, Percent, Spread }
+import ./stopping { Margin, MaxTrials, Scenario }
+
+type Name = Text where not it.is_blank(), "can't be blank"
+
+data Row {
+  name: Name,
+  population: People,
+  first_cases: People,
+  spread: Spread,
+  admitted_percent: Percent,
+  margin: Margin,
+} where 1 <= first_cases <= population, "first_cases has to be from 1 to the population"
+
+Row is csv.Csv
+
+pub type Problem = no_scenarios | repeated_name(Text)
+
+pub Problem is Shown {
+  fn text(self) -> LogLine {
+    match self {
+      :no_scenarios => "there are no scenarios"
+      :repeated_name(name) => "two scenarios are named {name}"
+    }
+  }
+}
+
+// Every scenario gets the same seed, so its estimate doesn't depend on its place in the file.
+pub fn parse(text: Str, seed: Int, max_trials: MaxTrials) -> List<Scenario> {
+  rows = csv.decode<Row>(text, ',', csv.RecordOptions { trim_cells: true })
+  if rows.is_empty() { fail Problem.no_scenarios }
+
+  var names = Set<Text>()
+  for row in rows {
+    if not names.add(row.name) { fail Problem.repeated_name(row.name) }
+  }
+
+  rows.map(row => row.scenario(seed, max_trials))
+}
+
+fn Row.scenario(self, seed: Int, max_trials: MaxTrials) -> Scenario {
+  model = Model {
+    population: @population,
+    first_cases: @first_cases,
+    spread: @spread,
+    admitted_percent: @admitted_percent,
+    seed,
+  }
+
+  Scenario { name: @name, model, margin: @margin, max_trials }
+}

@@ -1,0 +1,43 @@
+import ./helpers { village_scenario }
+
+const header = "name,population,first_cases,spread,admitted_percent,margin\n"
+
+fn complaint(text: Str) -> Text {
+  _ = parse(text, 1, 1000) catch e { return "{e}" }
+  "accepted"
+}
+
+test "each row is a scenario" {
+  expect parse("{header}village,60,1,1.8,25,0.5\n\"a, b\", 60, 1, 1.80, 25, 2", 1, 1000)
+    == [village_scenario(0.5), Scenario { ..village_scenario(2), name: "a, b" }]
+}
+
+test "the ends of each range are accepted" {
+  expect complaint("{header}a,1,1,0,0,0.01\nb,1000000,1000000,10,100,1000000") == "accepted"
+}
+
+table BadRow     | row: Str               | reason: Str {
+  blank_name     | " ,60,1,1.8,25,1"      | "can't be blank"
+  huge_town      | "a,1000001,1,1.8,25,1" | "from 0 to 1,000,000"
+  no_cases       | "a,60,0,1.8,25,1"      | "from 1 to the population"
+  too_many_cases | "a,60,61,1.8,25,1"     | "from 1 to the population"
+  high_spread    | "a,60,1,10.01,25,1"    | "from 0 to 10"
+  fine_spread    | "a,60,1,1.805,25,1"    | "spread"
+  over_100       | "a,60,1,1.8,101,1"     | "from 0 to 100"
+  no_margin      | "a,60,1,1.8,25,0"      | "from 0.01 to 1,000,000"
+  short          | "a,60"                 | "cells"
+}
+
+test "a bad row is refused, with its line and the reason" {
+  bad = each(BadRow.all)
+  message = complaint("{header}{bad.row}")
+  expect message.contains("line 2")
+  expect message.contains(bad.reason)
+}
+
+test "a file needs every column, some scenarios, and a different name for each" {
+  expect complaint("name\na").contains("population")
+  expect complaint("") == "name: there's no column with this name, on line 1"
+  expect complaint(header) == "there are no scenarios"
+  expect complaint("{header}a,9,1,1,1,1\na,8,1,1,1,1") == "two scenarios are named a"
+}
