@@ -16,11 +16,12 @@ data Row {
 
 Row is csv.Csv
 
-pub type Problem = no_scenarios | repeated_name(Text)
+pub type Problem = not_utf8 | no_scenarios | repeated_name(Text)
 
 pub Problem is Shown {
   fn text(self) -> LogLine {
     match self {
+      :not_utf8 => "the scenarios aren't UTF-8"
       :no_scenarios => "there are no scenarios"
       :repeated_name(name) => "two scenarios are named {name}"
     }
@@ -28,7 +29,8 @@ pub Problem is Shown {
 }
 
 // Every scenario gets the same seed, so its estimate doesn't depend on its place in the file.
-pub fn parse(text: Str, seed: Int, max_trials: MaxTrials) -> List<Scenario> {
+pub fn parse(bytes: [u8], seed: Int, max_trials: MaxTrials) -> List<Scenario> {
+  text = bytes.utf8() else fail Problem.not_utf8
   rows = csv.decode<Row>(text, ',', csv.RecordOptions { trim_cells: true })
   if rows.is_empty() { fail Problem.no_scenarios }
 
