@@ -25,10 +25,12 @@ pub fn Coordinator.is_done(self) -> Bool { @boards.all(board => board.series.has
 pub fn Coordinator.receive(edit self, now: Tick, status: Status) -> Orders {
   worker = status.worker
   @last_heard[worker] = now
-  for job in status.jobs { @save(worker, job) }
+  for job in status.jobs { @boards[job.scenario].save(job.trial) }
 
   var jobs = @jobs_held_by(worker)
-  while jobs.size < @policy.batch { jobs.push(@inherit(worker) else @issue(worker) else break) }
+  while jobs.size < @policy.batch {
+    jobs.push(@give_back(status) else @inherit(worker) else @issue(worker) else break)
+  }
 
   Orders { worker, sent_at: now, jobs }
 }
@@ -53,16 +55,6 @@ fn Coordinator.release(edit self, worker: WorkerId) {
   }
 }
 
-fn Coordinator.save(edit self, worker: WorkerId, job: Job) {
-  edit board = @boards[job.scenario]
-  board.save(job.trial)
-
-  // A worker that was only out of touch keeps its trial, unless another has taken it meanwhile.
-  if board.open.get(job.trial.number) is some(entry) and entry.holder is none {
-    board.set_holder(job.trial.number, worker)
-  }
-}
-
 fn Coordinator.jobs_held_by(self, worker: WorkerId) -> List<Job> {
   var jobs = List<Job>()
   for scenario, board in @boards {
@@ -74,15 +66,31 @@ fn Coordinator.jobs_held_by(self, worker: WorkerId) -> List<Job> {
   jobs
 }
 
-// An abandoned trial holds up every result after it, so it goes out before any new one.
-fn Coordinator.inherit(edit self, worker: WorkerId) -> Job? {
-  for scenario, edit board in @boards {
-    number = board.held_by(none).first() else continue
-    board.set_holder(number, worker)
-    return Job { scenario, trial: board.open[number].saved }
+// A worker that was only out of touch keeps a trial, unless another has taken it meanwhile.
+fn Coordinator.give_back(edit self, status: Status) -> Job? {
+  for job in status.jobs {
+    if @boards[job.scenario].open.get(job.trial.number) is some(entry) and entry.holder is none {
+      return @hand_over(job.scenario, job.trial.number, status.worker)
+    }
   }
 
   none
+}
+
+// An abandoned trial holds up every result after it, so it goes out before any new one.
+fn Coordinator.inherit(edit self, worker: WorkerId) -> Job? {
+  for scenario in 0..@boards.size {
+    number = @boards[scenario].held_by(none).first() else continue
+    return @hand_over(scenario, number, worker)
+  }
+
+  none
+}
+
+fn Coordinator.hand_over(edit self, scenario: Size, number: Int, worker: WorkerId) -> Job {
+  edit board = @boards[scenario]
+  board.set_holder(number, worker)
+  Job { scenario, trial: board.open[number].saved }
 }
 
 fn Coordinator.issue(edit self, worker: WorkerId) -> Job? {

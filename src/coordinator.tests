@@ -55,6 +55,13 @@ test "a worker that turns up again keeps the trials that nobody has taken" {
   expect coordinator.hear(99, 2, [(3, 9), (4, 0)]) == [(3, 9), (4, 0)]
 }
 
+test "a status that comes late doesn't give a worker more than a batch" {
+  var coordinator = one_scenario()
+  for worker in [1, 2] { _ = coordinator.hear(0, worker, []) }
+  expect coordinator.hear(99, 2, []) == [(1, 0), (2, 0)]
+  expect coordinator.hear(100, 2, [(3, 9), (4, 0)]) == [(1, 0), (2, 0)]
+}
+
 test "a crash keeps saved progress, and frees every trial" {
   var coordinator = one_scenario()
   _ = coordinator.hear(0, 1, [])
