@@ -2,6 +2,7 @@
 // each other only through messages.
 import random
 import ./coordinator { Coordinator, Policy }
+import ./events { Counts, Event }
 import ./network { Delay, Faults, Network }
 import ./protocol { Orders, Status, Tick }
 import ./stopping { Scenario }
@@ -62,6 +63,7 @@ pub type Cluster {
   machines: List<Machine>,
   crash_rng: random.Rng,
   pub readonly network: Network<Message>,
+  pub readonly counts: Counts = Counts {},
 }
 
 fn Cluster.new(scenarios: [Scenario], setup: Setup) -> Cluster {
@@ -87,18 +89,26 @@ fn Cluster.deliver(edit self, message: Message) {
   }
 }
 
-fn Cluster.crash_some(edit self) {
-  if @coordinator_power.may_crash(@now, @setup, edit @crash_rng) { @coordinator.crash() }
+fn Cluster.crash_some(edit self) -> List<Event> {
+  var crashes = List<Event>()
+  if @coordinator_power.may_crash(@now, @setup, edit @crash_rng) {
+    @coordinator.crash()
+    crashes.push(:coordinator_crashed(@coordinator_power.back_at))
+  }
+
   for edit machine in @machines {
     if machine.power.may_crash(@now, @setup, edit @crash_rng) {
       machine.worker = Worker(machine.worker.id)
+      crashes.push(:worker_crashed(machine.worker.id, machine.power.back_at))
     }
   }
+
+  crashes
 }
 
-fn Cluster.tick(edit self) {
+fn Cluster.tick(edit self) -> List<Event> {
   @now += 1
-  @crash_some()
+  crashes = @crash_some()
   for message in @network.arrivals(@now) { @deliver(message) }
   if @coordinator_power.is_on(@now) { @coordinator.tick(@now) }
   for edit machine in @machines {
@@ -106,12 +116,19 @@ fn Cluster.tick(edit self) {
     status = machine.worker.tick(@now, @setup.speed_of(machine.worker.id)) else continue
     @network.send(@now, :status(status))
   }
+
+  happened = crashes + @coordinator.take_events()
+  for event in happened { @counts.add(event) }
+  happened
 }
 
 // Returns the cluster as it is when the last scenario stops. There's no deadline, since an estimate
 // that was cut short by one would depend on the workers' speed.
-pub fn run(scenarios: [Scenario], setup: Setup) -> Cluster {
+pub fn run(scenarios: [Scenario], setup: Setup, watch: fn(Tick, Event)) -> Cluster {
   var cluster = Cluster(scenarios, setup)
-  while not cluster.coordinator.is_done() { cluster.tick() }
+  while not cluster.coordinator.is_done() {
+    for event in cluster.tick() { watch(cluster.now, event) }
+  }
+
   cluster
 }

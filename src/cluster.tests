@@ -22,8 +22,12 @@ fn three_scenarios(seed: Int) -> List<Scenario> {
   ]
 }
 
+fn run_quietly(scenarios: [Scenario], setup: Setup) -> Cluster {
+  run(scenarios, setup, (_, _) => {})
+}
+
 fn expect_lone_runners_results(scenarios: [Scenario], setup: Setup) {
-  results = run(scenarios, setup).coordinator.boards.map(board => board.series.results)
+  results = run_quietly(scenarios, setup).coordinator.boards.map(board => board.series.results)
   expect results == scenarios.map(scenario => results_alone(scenario))
 }
 
@@ -53,20 +57,46 @@ test "it finishes with far more workers than trials" {
 
 test "more workers finish sooner" {
   even = Setup { ..ordinary, slowest: 10, fastest: 10 }
-  one = run(three_scenarios(1), Setup { ..even, workers: 1 })
-  expect 2 * run(three_scenarios(1), even).now < one.now
+  one = run_quietly(three_scenarios(1), Setup { ..even, workers: 1 })
+  expect 2 * run_quietly(three_scenarios(1), even).now < one.now
 }
 
 test "crashes cost time" {
-  steady = run(three_scenarios(1), Setup { ..ordinary, crash_rate: 0 })
-  expect 2 * steady.now < run(three_scenarios(1), Setup { ..ordinary, crash_rate: 20 }).now
+  steady = run_quietly(three_scenarios(1), Setup { ..ordinary, crash_rate: 0 })
+  expect 2 * steady.now < run_quietly(three_scenarios(1), Setup { ..ordinary, crash_rate: 20 }).now
 }
 
 test "a seed repeats a run exactly" {
-  first = run(three_scenarios(1), ordinary)
-  second = run(three_scenarios(1), ordinary)
+  first = run_quietly(three_scenarios(1), ordinary)
+  second = run_quietly(three_scenarios(1), ordinary)
   expect first.now == second.now and first.network.sent == second.network.sent
-  expect first.network.sent != run(three_scenarios(1), Setup { ..ordinary, seed: 2 }).network.sent
+  expect first.network.sent
+    != run_quietly(three_scenarios(1), Setup { ..ordinary, seed: 2 }).network.sent
+}
+
+test "each trial is handed out once and finishes once, and none after its scenario stops" (
+  seed: Int,
+) {
+  var issued = [0, 0, 0], finished = Set<(Size, Int)>(), stopped = Set<Size>(), crashes = 0
+  setup = Setup { ..ordinary, crash_rate: 10, seed }
+  cluster = run(three_scenarios(1), setup, (_, event) => match event {
+    :issued(_, job) => {
+      issued[job.scenario] += 1
+      expect job.trial.number == issued[job.scenario] and not stopped.has(job.scenario)
+    }
+    :inherited(_, job) => {
+      expect not finished.has((job.scenario, job.trial.number)) and not stopped.has(job.scenario)
+    }
+    :finished(_, job) => { expect finished.add((job.scenario, job.trial.number)) }
+    :stopped(scenario, trials) => {
+      expect stopped.add(scenario)
+      for number in 1..=trials { expect finished.has((scenario, number)) }
+    }
+    :worker_crashed(_, _) | :coordinator_crashed(_) => crashes += 1
+    :went_silent(_) => {}
+  })
+
+  expect stopped.size == 3 and cluster.counts.crashes == crashes
 }
 
 test "speeds rise evenly" {

@@ -1,6 +1,7 @@
 // The rules that the coordinator follows. Timing decides who works on what, but it can't reach an
 // estimate, which only a Series makes.
 import ./board { Board }
+import ./events { Event }
 import ./protocol { Job, Orders, Status, Tick, WorkerId, lease_ticks }
 import ./stopping { Scenario }
 
@@ -13,6 +14,7 @@ pub type Coordinator {
   policy: Policy,
   pub readonly boards: List<Board>,  // one for each scenario
   last_heard: Map<WorkerId, Tick> = Map(),
+  events: List<Event> = [],
 }
 
 pub fn Coordinator.new(scenarios: [Scenario], policy: Policy) -> Coordinator {
@@ -21,11 +23,14 @@ pub fn Coordinator.new(scenarios: [Scenario], policy: Policy) -> Coordinator {
 
 pub fn Coordinator.is_done(self) -> Bool { @boards.all(board => board.series.has_stopped()) }
 
+// Returns what has happened since the last call.
+pub fn Coordinator.take_events(edit self) -> List<Event> { replace(edit @events, []) }
+
 // Saves what the worker has done, tops up its batch, and returns all that it should now hold.
 pub fn Coordinator.receive(edit self, now: Tick, status: Status) -> Orders {
   worker = status.worker
   @last_heard[worker] = now
-  for job in status.jobs { @boards[job.scenario].save(job.trial) }
+  for job in status.jobs { @save(worker, job) }
 
   var jobs = @jobs_held_by(worker)
   while jobs.size < @policy.batch {
@@ -39,7 +44,10 @@ pub fn Coordinator.receive(edit self, now: Tick, status: Status) -> Orders {
 pub fn Coordinator.tick(edit self, now: Tick) {
   silent =
     @last_heard.filter_map((worker, heard) => if now - heard > lease_ticks { worker } else { none })
-  for worker in silent { @release(worker) }
+  for worker in silent {
+    @events.push(:went_silent(worker))
+    @release(worker)
+  }
 }
 
 // A crash keeps the results and the saved progress, and loses track of the workers. Their next
@@ -52,6 +60,17 @@ fn Coordinator.release(edit self, worker: WorkerId) {
   @last_heard.swap_remove(worker)
   for edit board in @boards {
     for number in board.held_by(worker) { board.set_holder(number, none) }
+  }
+}
+
+fn Coordinator.save(edit self, worker: WorkerId, job: Job) {
+  edit board = @boards[job.scenario]
+  if not board.open.has(job.trial.number) { return }
+
+  board.save(job.trial)
+  if job.trial.is_finished() { @events.push(:finished(worker, job)) }
+  if board.series.has_stopped() {
+    @events.push(:stopped(job.scenario, board.series.results.size))
   }
 }
 
@@ -81,7 +100,9 @@ fn Coordinator.give_back(edit self, status: Status) -> Job? {
 fn Coordinator.inherit(edit self, worker: WorkerId) -> Job? {
   for scenario in 0..@boards.size {
     number = @boards[scenario].held_by(none).first() else continue
-    return @hand_over(scenario, number, worker)
+    job = @hand_over(scenario, number, worker)
+    @events.push(:inherited(worker, job))
+    return job
   }
 
   none
@@ -95,7 +116,9 @@ fn Coordinator.hand_over(edit self, scenario: Size, number: Int, worker: WorkerI
 
 fn Coordinator.issue(edit self, worker: WorkerId) -> Job? {
   scenario = try @loosest()
-  Job { scenario, trial: @boards[scenario].issue(worker) }
+  job = Job { scenario, trial: @boards[scenario].issue(worker) }
+  @events.push(:issued(worker, job))
+  job
 }
 
 // The loosest scenario that has room for another trial. A tie goes to the earlier one.

@@ -29,6 +29,7 @@ data Options {
   crashes: CrashRate = 1,           // how often each node crashes in 1,000 ticks
   downtime: Delay = 150,            // the most ticks that a crashed node stays down
   fault_seed: Int = 1,              // chooses the delays, losses, repeats and crashes
+  trace: Bool,                      // print each event to standard error
 } where slowest <= fastest, "--slowest is above --fastest"
 
 Options is cli.Cli { file as "FILE" }
@@ -55,7 +56,12 @@ fn main() -> u8 {
   options = cli.read<Options>("forecast") catch e { return cli.report(e) }
   scenarios = read_scenarios(options) catch e { return io.report(exit_bad_input, "forecast: {e}") }
 
-  finished = cluster.run(scenarios, options.setup())
+  finished = cluster.run(scenarios, options.setup(), (now, event) => {
+    if options.trace {
+      io.print_error("tick {now}: {report.describe(event, scenarios)}")
+    }
+  })
+
   forecast = finished.coordinator.boards.map(board => board.series)
   io.with_stdout(add => add(report.estimates(forecast))) catch e {
     return io.report(exit_output_lost, "forecast: the output is incomplete: {e}")

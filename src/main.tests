@@ -68,6 +68,24 @@ test "each of the cluster's options changes the run, and none changes an estimat
   })
 }
 
+test "the trace tells what happened, and leaves the estimates alone" with scenarios {
+  with_tool(() => {
+    traced = run_command("certain --trace --workers 2 --slowest 1 --fastest 2 --crashes 5")
+    expect traced.stdout == run_command("certain").stdout
+    for line in [
+      ": worker 2 is given full #1\n",
+      " finishes full #40 at case 20\n",
+      " inherits full #",
+      " has gone silent",
+      ": worker 1 crashes",
+      ": the coordinator crashes",
+      ": full stops at trial 40\n",
+    ] {
+      expect traced.stderr.contains(line)
+    }
+  })
+}
+
 test "another seed gives other trials" with scenarios {
   with_tool(() => {
     expect run_command("varied --seed 2").stdout != run_command("varied").stdout

@@ -1,8 +1,10 @@
-// What a finished forecast prints.
+// What the command prints.
 import unicode
 import ./cluster { Cluster }
+import ./events { Event }
+import ./protocol { Job }
 import ./series { Series }
-import ./stopping { Verdict }
+import ./stopping { Scenario, Verdict }
 
 table outcome(verdict: Verdict) -> Str {
   :settled       => "settled"
@@ -35,9 +37,30 @@ pub fn summary(cluster: Cluster) -> Text {
   issued = boards.sum(board => Int(board.issued))
   used = boards.sum(board => board.series.results.size)
   network = cluster.network
+  counts = cluster.counts
   """
     ticks: {cluster.now}
     trials: {issued} handed out, {used} used
     messages: {network.sent} sent, {network.lost} lost, {network.repeated} repeated
+    crashes: {counts.crashes}
+    inherited: {counts.inherited.with_noun("trial", "trials")}, with {counts.inherited_steps} cases already done
     """
+}
+
+fn trial_name(job: Job, scenarios: [Scenario]) -> Text {
+  "{scenarios[job.scenario].name} #{job.trial.number}"
+}
+
+pub fn describe(event: Event, scenarios: [Scenario]) -> Text {
+  match event {
+    :issued(worker, job) => "worker {worker} is given {trial_name(job, scenarios)}"
+    :inherited(worker, job) =>
+      "worker {worker} inherits {trial_name(job, scenarios)} at case {job.trial.steps()}"
+    :finished(worker, job) =>
+      "worker {worker} finishes {trial_name(job, scenarios)} at case {job.trial.steps()}"
+    :went_silent(worker) => "worker {worker} has gone silent, and loses its trials"
+    :stopped(scenario, trials) => "{scenarios[scenario].name} stops at trial {trials}"
+    :worker_crashed(worker, back_at) => "worker {worker} crashes, and is down until {back_at}"
+    :coordinator_crashed(back_at) => "the coordinator crashes, and is down until {back_at}"
+  }
 }
