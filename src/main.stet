@@ -29,6 +29,7 @@ data Options {
   crashes: CrashRate = 1,           // how often each node crashes in 1,000 ticks
   downtime: Delay = 150,            // the most ticks that a crashed node stays down
   fault_seed: Int = 1,              // chooses the delays, losses, repeats and crashes
+  list: Bool,                       // print the trials behind the estimates instead, as CSV
   trace: Bool,                      // print each event to standard error
 } where slowest <= fastest, "--slowest is above --fastest"
 
@@ -63,7 +64,8 @@ fn main() -> u8 {
   })
 
   forecast = finished.coordinator.boards.map(board => board.series)
-  io.with_stdout(add => add(report.estimates(forecast))) catch e {
+  output = if options.list { report.trials(forecast) } else { report.estimates(forecast) }
+  io.with_stdout(add => add(output)) catch e {
     return io.report(exit_output_lost, "forecast: the output is incomplete: {e}")
   }
 

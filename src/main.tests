@@ -1,5 +1,6 @@
 // These tests run the real main on a simulated machine.
 import server/scenarios { CommandResult, run_command, start_command, write_file }
+import ./helpers { results_alone, village_scenario }
 
 // Everyone in "full" needs a bed, and nobody in "empty" does, so their rows can be worked out by
 // hand. The margin of "full" is 1.96 * 20 / sqrt(n * (n - 1)), which first drops below 1 at 40.
@@ -65,6 +66,18 @@ test "each of the cluster's options changes the run, and none changes an estimat
     changed = run_command("varied {option}")
     expect changed.exit_code == 0 and changed.stdout == usual.stdout
     expect changed.stderr != usual.stderr
+  })
+}
+
+test "the list has a lone runner's trials, and the estimate is their mean" with scenarios {
+  results = results_alone(village_scenario(0.15))
+  var expected = "scenario,trial,beds\n"
+  for at, beds in results { expected.add("village,{at + 1},{beds}\n") }
+  mean = (F64(results.sum()) / F64(results.size)).to_fixed(2)
+  with_tool(() => {
+    expect run_command("varied --list").stdout.starts_with("{expected}hamlet,1,")
+    expect run_command("varied").stdout.lines()[1].words().list()
+      == ["village", mean, "0.15", "0.15", "1-{results.size}", "settled"]
   })
 }
 

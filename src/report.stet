@@ -1,4 +1,5 @@
 // What the command prints.
+import csv
 import unicode
 import ./cluster { Cluster }
 import ./events { Event }
@@ -29,6 +30,19 @@ pub fn estimates(forecast: [Series]) -> Text {
   var rows: List<List<Text>> = [["scenario", "beds", "margin", "wanted", "trials", "outcome"]]
   for series in forecast { rows.push(estimate_row(series)) }
   unicode.format_table(rows, [:left, :right, :right, :right, :right, :left])
+}
+
+// Every trial behind the estimates, as CSV.
+pub fn trials(forecast: [Series]) -> Text {
+  var writer = csv.Writer.for_people(',', line_ending: :lf)
+  writer.write_row(["scenario", "trial", "beds"])
+  for series in forecast {
+    for at, beds in series.results {
+      writer.write_row([series.scenario.name, "{at + 1}", "{beds}"])
+    }
+  }
+
+  writer.take_text()
 }
 
 // How the cluster got there.
