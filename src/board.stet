@@ -4,6 +4,9 @@ import ./protocol { WorkerId }
 import ./series { Series }
 import ./stopping { Scenario, TrialCount }
 
+// How many trials may be out before any result has counted.
+const first_lead = 60
+
 // A trial as it was last saved. It has no holder while it waits to be inherited.
 pub data OpenTrial { saved: Trial, holder: WorkerId? }
 
@@ -16,6 +19,10 @@ pub type Board {
   claim every number: Int {
     @open.has(number) == (number <= @issued and @series.needs(number))
   }
+  claim every number: Int {
+    if number > @issued { @series.needs(number) == not @series.has_stopped() }
+  }
+
   claim every number, entry in @open {
     entry.saved.number == number and entry.saved.model == @series.scenario.model
   }
@@ -26,12 +33,16 @@ pub fn Board.new(scenario: Scenario) -> Board {
   Board { series: Series(scenario) }
 }
 
-// `max_lead` limits how far the trials may run ahead of the unbroken run, and so how much work is
-// wasted when it stops.
-pub fn Board.can_issue(self, max_lead: Int) -> Bool {
+// The trials may run ahead of the unbroken run by its own length, plus a start. So however many
+// workers are idle, not much more than half of them are wasted when it stops.
+pub fn Board.can_issue(self) -> Bool {
+  // A scenario never stalls: until it stops, it has a trial open or room for a new one.
+  claim result or @series.has_stopped() or @open.has(@series.results.size + 1)
+  claim if @series.has_stopped() { not result }
+
   @series.needs(@issued + 1)
     and @issued < @series.scenario.max_trials
-    and @issued - @series.results.size < max_lead
+    and @issued < 2 * @series.results.size + first_lead
 }
 
 // Trials that are still out count too, or every idle worker would rush to the same scenario.
@@ -39,7 +50,7 @@ pub fn Board.looseness(self) -> F64 { @series.tally.looseness(@series.scenario, 
 
 // Opens the next trial in number order.
 pub fn Board.issue(edit self, holder: WorkerId) -> Trial {
-  require @series.needs(@issued + 1), @issued < @series.scenario.max_trials
+  require @can_issue()
   claim identical(@series, old @series)
   claim result.number == old @issued + 1 and @issued == result.number
 

@@ -36,20 +36,23 @@ test "a trial keeps its progress when it changes hands" {
 }
 
 test "trials run only so far ahead of a slow one" {
-  var board = board_with(3)
-  for number in 2..=3 { board.save(trial_after(60, number)) }
-  expect not board.can_issue(3) and board.can_issue(4)
+  var board = board_with(60)
+  for number in 3..=60 { board.save(trial_after(60, number)) }
+  expect not board.can_issue()
+
+  // Each result that counts makes room for two more trials.
   board.save(trial_after(60, 1))
-  expect board.can_issue(1)
+  for _ in 0..2 { _ = board.issue(7) }
+  expect not board.can_issue()
 }
 
 test "no more than the most trials allowed are handed out" {
-  expect board_with(29, max_trials: 30).can_issue(100)
-  expect not board_with(30, max_trials: 30).can_issue(100)
+  expect board_with(29, max_trials: 30).can_issue()
+  expect not board_with(30, max_trials: 30).can_issue()
 }
 
 test "stopping calls off the trials that are still out" {
   var board = board_with(35)
   for number in 1..=30 { board.save(trial_after(60, number)) }
-  expect board.open.is_empty() and not board.can_issue(100)
+  expect board.open.is_empty() and not board.can_issue()
 }

@@ -1,19 +1,14 @@
 // Runs a coordinator and its workers on a simulated network, a tick at a time. The nodes learn of
 // each other only through messages.
 import random
-import ./coordinator { Coordinator, Policy }
+import ./coordinator { Batch, Coordinator }
 import ./events { Counts, Event }
 import ./network { Delay, Faults, Network }
 import ./protocol { Orders, Status, Tick }
 import ./stopping { Scenario }
 import ./worker { Worker }
 
-// A scenario may run this many batches for each worker ahead of its unbroken run. Fewer would leave
-// fast workers waiting for slow ones, and more would waste trials when it stops.
-const lead_batches = 8
-
 pub type WorkerCount = Int where 1 <= it <= 1000, "has to be from 1 to 1,000"
-pub type Batch = Int where 1 <= it <= 100, "has to be from 1 to 100"
 
 // Steps in a tick.
 pub type Speed = Int where 1 <= it <= 1_000_000, "has to be from 1 to 1,000,000"
@@ -67,10 +62,9 @@ pub type Cluster {
 }
 
 fn Cluster.new(scenarios: [Scenario], setup: Setup) -> Cluster {
-  policy = Policy { batch: setup.batch, max_lead: lead_batches * setup.batch * setup.workers }
   Cluster {
     setup,
-    coordinator: Coordinator(scenarios, policy),
+    coordinator: Coordinator(scenarios, setup.batch),
     machines: List.filled_by(setup.workers, at => Machine { worker: Worker(at + 1) }),
     crash_rng: random.stream(setup.seed, 1),
     network: Network<Message>(setup.faults, random.stream(setup.seed, 0)),

@@ -5,20 +5,18 @@ import ./events { Event }
 import ./protocol { Job, Orders, Status, Tick, WorkerId, lease_ticks }
 import ./stopping { Scenario }
 
-pub data Policy {
-  batch: Int,     // how many trials a worker holds at once
-  max_lead: Int,  // how far a scenario's trials may run ahead of its unbroken run
-} where batch >= 1, max_lead >= 1
+// How many trials a worker holds at once.
+pub type Batch = Int where 1 <= it <= 100, "has to be from 1 to 100"
 
 pub type Coordinator {
-  policy: Policy,
+  batch: Batch,
   pub readonly boards: List<Board>,  // one for each scenario
   last_heard: Map<WorkerId, Tick> = Map(),
   events: List<Event> = [],
 }
 
-pub fn Coordinator.new(scenarios: [Scenario], policy: Policy) -> Coordinator {
-  Coordinator { policy, boards: scenarios.map(scenario => Board(scenario)) }
+pub fn Coordinator.new(scenarios: [Scenario], batch: Batch) -> Coordinator {
+  Coordinator { batch, boards: scenarios.map(scenario => Board(scenario)) }
 }
 
 pub fn Coordinator.is_done(self) -> Bool { @boards.all(board => board.series.has_stopped()) }
@@ -33,7 +31,7 @@ pub fn Coordinator.receive(edit self, now: Tick, status: Status) -> Orders {
   for job in status.jobs { @save(worker, job) }
 
   var jobs = @jobs_held_by(worker)
-  while jobs.size < @policy.batch {
+  while jobs.size < @batch {
     jobs.push(@give_back(status) else @inherit(worker) else @issue(worker) else break)
   }
 
@@ -123,14 +121,12 @@ fn Coordinator.issue(edit self, worker: WorkerId) -> Job? {
 
 // The loosest scenario that has room for another trial. A tie goes to the earlier one.
 fn Coordinator.loosest(self) -> Size? {
-  claim (result is none) == @boards.all(board => not board.can_issue(@policy.max_lead))
-  claim if result is some(at) {
-    at < @boards.size and @boards[at].can_issue(@policy.max_lead)
-  }
+  claim (result is none) == @boards.all(board => not board.can_issue())
+  claim if result is some(at) { at < @boards.size and @boards[at].can_issue() }
 
   var best: Size? = none, highest = 0.0
   for at, board in @boards {
-    if not board.can_issue(@policy.max_lead) { continue }
+    if not board.can_issue() { continue }
     looseness = board.looseness()
     if best is none or looseness > highest {
       best = at

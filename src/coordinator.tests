@@ -5,10 +5,7 @@ import ./helpers {
 import ./worker { Worker }
 
 fn one_scenario() -> Coordinator {
-  Coordinator([Scenario { ..village_scenario(1), model: stricken }], Policy {
-    batch: 2,
-    max_lead: 9,
-  })
+  Coordinator([Scenario { ..village_scenario(1), model: stricken }], batch: 2)
 }
 
 // Each pair, in and out, is a trial's number and its steps.
@@ -72,7 +69,7 @@ test "a crash keeps saved progress, and frees every trial" {
 
 // How many of the first `count` trials go to each scenario, if each is finished at once.
 fn effort(scenarios: [Scenario], count: Int) -> List<Int> {
-  var coordinator = Coordinator(scenarios, Policy { batch: 1, max_lead: 9 }), jobs = List<Job>()
+  var coordinator = Coordinator(scenarios, batch: 1), jobs = List<Job>()
   for now in 0..count {
     orders = coordinator.receive(now, Status { worker: 1, jobs })
     jobs = orders.jobs.map(job => Job {
@@ -118,7 +115,7 @@ test "after any history of three workers, one survivor reaches a lone runner's a
   survivor: Node,
 ) {
   scenarios = [village_scenario(1.2), Scenario { ..village_scenario(0.01, 30), model: stricken }]
-  var coordinator = Coordinator(scenarios, Policy { batch: 3, max_lead: 8 })
+  var coordinator = Coordinator(scenarios, batch: 3)
   var workers = [Worker(0), Worker(1), Worker(2)]
   var statuses = List<Status>(), orders = List<Orders>(), now = 0
   for move in moves {

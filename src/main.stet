@@ -3,7 +3,8 @@
 import cli
 import io
 import ./clinic { Percent }
-import ./cluster { Batch, CrashRate, Setup, Speed, WorkerCount }
+import ./cluster { CrashRate, Setup, Speed, WorkerCount }
+import ./coordinator { Batch }
 import ./network { Delay, Faults, LossPercent }
 import ./report
 import ./scenario_file
