@@ -1,19 +1,15 @@
 // The coordinator's record of one scenario: its results so far, and the trials that are still open.
 import ./clinic { Trial }
-import ./protocol { WorkerId }
 import ./series { Series }
 import ./stopping { Scenario, TrialCount }
 
 // How many trials may be out before any result has counted.
 const first_lead = 60
 
-// A trial as it was last saved. It has no holder while it waits to be inherited.
-pub data OpenTrial { saved: Trial, holder: WorkerId? }
-
 pub type Board {
   pub readonly series: Series,
-  pub readonly issued: TrialCount = 0,             // trials 1 to this one have been handed out
-  pub readonly open: Map<Int, OpenTrial> = Map(),  // by trial number
+  pub readonly issued: TrialCount = 0,         // trials 1 to this one have been handed out
+  pub readonly open: Map<Int, Trial> = Map(),  // as last saved, by trial number
 }
   // No trial is forgotten: each one that was handed out stays open for as long as it's needed.
   claim every number: Int {
@@ -23,8 +19,8 @@ pub type Board {
     if number > @issued { @series.needs(number) == not @series.has_stopped() }
   }
 
-  claim every number, entry in @open {
-    entry.saved.number == number and entry.saved.model == @series.scenario.model
+  claim every number, saved in @open {
+    saved.number == number and saved.model == @series.scenario.model
   }
 
 pub fn Board.new(scenario: Scenario) -> Board {
@@ -49,13 +45,13 @@ pub fn Board.can_issue(self) -> Bool {
 pub fn Board.looseness(self) -> F64 { @series.tally.looseness(@series.scenario, @issued) }
 
 // Opens the next trial in number order.
-pub fn Board.issue(edit self, holder: WorkerId) -> Trial {
+pub fn Board.issue(edit self) -> Trial {
   require @can_issue()
   claim identical(@series, old @series)
   claim result.number == old @issued + 1 and @issued == result.number
 
   trial = Trial.start(@series.scenario.model, @issued + 1)
-  @open[trial.number] = OpenTrial { saved: trial, holder }
+  @open[trial.number] = trial
   @issued += 1
   trial
 }
@@ -67,33 +63,17 @@ pub fn Board.save(edit self, trial: Trial) {
   claim @series.scenario == old @series.scenario
 
   // Saved progress never goes backward, and this trial's is kept unless it's no longer needed.
-  claim every number, entry in @open { entry.saved.steps() >= (old @open)[number].saved.steps() }
-  claim if @open.get(trial.number) is some(entry) {
-    entry.saved.steps() >= trial.steps() and not trial.is_finished()
+  claim every number, saved in @open { saved.steps() >= (old @open)[number].steps() }
+  claim if @open.get(trial.number) is some(saved) {
+    saved.steps() >= trial.steps() and not trial.is_finished()
   }
 
-  edit entry = @open.get(trial.number) else return
+  edit saved = @open.get(trial.number) else return
   if trial.is_finished() {
     @open.swap_remove(trial.number)
     @series.record(trial)
     if @series.has_stopped() { @open.clear() }
-  } else if trial.steps() > entry.saved.steps() {
-    entry.saved = trial
+  } else if trial.steps() > saved.steps() {
+    saved = trial
   }
-}
-
-pub fn Board.set_holder(edit self, number: Int, holder: WorkerId?) {
-  require @open.has(number)
-  claim identical(@series, old @series)
-  claim every key, entry in @open { identical(entry.saved, (old @open)[key].saved) }
-
-  @open[number].holder = holder
-}
-
-// The numbers of the trials that have this holder, lowest first.
-pub fn Board.held_by(self, holder: WorkerId?) -> List<Int> {
-  var numbers =
-    @open.filter_map((number, entry) => if entry.holder == holder { number } else { none })
-  numbers.sort()
-  numbers
 }

@@ -1,38 +1,30 @@
 import ./helpers { stricken, trial_after, village_scenario }
 import ./stopping
 
-// Trials 1 to `issued` are with worker 7, and the scenario settles at its 30th.
+// Trials 1 to `issued` are out, and the scenario settles at its 30th.
 fn board_with(issued: Int, max_trials: stopping.MaxTrials = 1000) -> Board {
   var board = Board(Scenario { ..village_scenario(100, max_trials), model: stricken })
-  for number in 1..=issued { expect board.issue(7).number == number }
+  for number in 1..=issued { expect board.issue().number == number }
   board
 }
 
 test "only progress that's further along is saved" {
   var board = board_with(1)
   for steps in [10, 40, 20] { board.save(trial_after(Size(steps), 1)) }
-  expect board.open[1].saved.steps() == 40
+  expect board.open[1].steps() == 40
 }
 
 test "a finished trial closes, and a late checkpoint doesn't reopen it" {
   var board = board_with(3)
   board.save(trial_after(60, 1))
   board.save(trial_after(10, 1))
-  expect board.held_by(7) == [2, 3] and board.series.results.size == 1
+  expect board.open.keys().sorted() == [2, 3] and board.series.results.size == 1
 }
 
 test "a trial that was never handed out is ignored" {
   var board = board_with(0)
   board.save(trial_after(60, 1))
-  expect board.series.results.is_empty() and board.issue(7).number == 1
-}
-
-test "a trial keeps its progress when it changes hands" {
-  var board = board_with(2)
-  board.save(trial_after(25, 2))
-  board.set_holder(2, none)
-  expect board.held_by(7) == [1] and board.held_by(none) == [2]
-  expect board.open[2].saved.steps() == 25
+  expect board.series.results.is_empty() and board.issue().number == 1
 }
 
 test "trials run only so far ahead of a slow one" {
@@ -42,7 +34,7 @@ test "trials run only so far ahead of a slow one" {
 
   // Each result that counts makes room for two more trials.
   board.save(trial_after(60, 1))
-  for _ in 0..2 { _ = board.issue(7) }
+  for _ in 0..2 { _ = board.issue() }
   expect not board.can_issue()
 }
 

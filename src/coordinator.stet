@@ -1,17 +1,23 @@
 // The rules that the coordinator follows. Timing decides who works on what, but it can't reach an
 // estimate, which only a Series makes.
+import sorted { SortedSet }
 import ./board { Board }
 import ./events { Event }
-import ./protocol { Job, Orders, Status, Tick, WorkerId, lease_ticks }
+import ./protocol { Job, Orders, Status, Tick, TrialId, WorkerId, lease_ticks }
 import ./stopping { Scenario }
 
 // How many trials a worker holds at once.
 pub type Batch = Int where 1 <= it <= 100, "has to be from 1 to 100"
 
+type Lease { last_heard: Tick, trials: List<TrialId> }
+
+// Each open trial is either in one lease or abandoned. A trial that closes is left where it is, and
+// is dropped when it's next looked at.
 pub type Coordinator {
   batch: Batch,
   pub readonly boards: List<Board>,  // one for each scenario
-  last_heard: Map<WorkerId, Tick> = Map(),
+  leases: Map<WorkerId, Lease> = Map(),
+  abandoned: SortedSet<TrialId> = SortedSet(),
   events: List<Event> = [],
 }
 
@@ -27,7 +33,6 @@ pub fn Coordinator.take_events(edit self) -> List<Event> { replace(edit @events,
 // Saves what the worker has done, tops up its batch, and returns all that it should now hold.
 pub fn Coordinator.receive(edit self, now: Tick, status: Status) -> Orders {
   worker = status.worker
-  @last_heard[worker] = now
   for job in status.jobs { @save(worker, job) }
 
   var jobs = @jobs_held_by(worker)
@@ -35,13 +40,16 @@ pub fn Coordinator.receive(edit self, now: Tick, status: Status) -> Orders {
     jobs.push(@give_back(status) else @inherit(worker) else @issue(worker) else break)
   }
 
+  @leases[worker] = Lease { last_heard: now, trials: jobs.map(job => job.id()) }
   Orders { worker, sent_at: now, jobs }
 }
 
 // Frees the trials of every worker that has been silent for too long.
 pub fn Coordinator.tick(edit self, now: Tick) {
-  silent =
-    @last_heard.filter_map((worker, heard) => if now - heard > lease_ticks { worker } else { none })
+  silent = @leases.filter_map((worker, lease) => {
+    if now - lease.last_heard > lease_ticks { worker } else { none }
+  })
+
   for worker in silent {
     @events.push(:went_silent(worker))
     @release(worker)
@@ -51,14 +59,12 @@ pub fn Coordinator.tick(edit self, now: Tick) {
 // A crash keeps the results and the saved progress, and loses track of the workers. Their next
 // statuses say who has what.
 pub fn Coordinator.crash(edit self) {
-  for worker in @last_heard.keys() { @release(worker) }
+  for worker in @leases.keys() { @release(worker) }
 }
 
 fn Coordinator.release(edit self, worker: WorkerId) {
-  @last_heard.swap_remove(worker)
-  for edit board in @boards {
-    for number in board.held_by(worker) { board.set_holder(number, none) }
-  }
+  lease = @leases.swap_remove(worker) else panic("only a worker with a lease is released")
+  for id in lease.trials { _ = @abandoned.add(id) }
 }
 
 fn Coordinator.save(edit self, worker: WorkerId, job: Job) {
@@ -72,23 +78,20 @@ fn Coordinator.save(edit self, worker: WorkerId, job: Job) {
   }
 }
 
-fn Coordinator.jobs_held_by(self, worker: WorkerId) -> List<Job> {
-  var jobs = List<Job>()
-  for scenario, board in @boards {
-    for number in board.held_by(worker) {
-      jobs.push(Job { scenario, trial: board.open[number].saved })
-    }
-  }
+// A trial as it was last saved, or none if it has closed.
+fn Coordinator.open_job(self, id: TrialId) -> Job? {
+  Job { scenario: id.scenario, trial: try @boards[id.scenario].open.get(id.number) }
+}
 
-  jobs
+fn Coordinator.jobs_held_by(self, worker: WorkerId) -> List<Job> {
+  lease = @leases.get(worker) else return []
+  lease.trials.filter_map(id => @open_job(id))
 }
 
 // A worker that was only out of touch keeps a trial, unless another has taken it meanwhile.
 fn Coordinator.give_back(edit self, status: Status) -> Job? {
-  for job in status.jobs {
-    if @boards[job.scenario].open.get(job.trial.number) is some(entry) and entry.holder is none {
-      return @hand_over(job.scenario, job.trial.number, status.worker)
-    }
+  for reported in status.jobs {
+    if @abandoned.remove(reported.id()) and @open_job(reported.id()) is some(job) { return job }
   }
 
   none
@@ -96,25 +99,17 @@ fn Coordinator.give_back(edit self, status: Status) -> Job? {
 
 // An abandoned trial holds up every result after it, so it goes out before any new one.
 fn Coordinator.inherit(edit self, worker: WorkerId) -> Job? {
-  for scenario in 0..@boards.size {
-    number = @boards[scenario].held_by(none).first() else continue
-    job = @hand_over(scenario, number, worker)
+  loop {
+    id = try @abandoned.pop_first()
+    job = @open_job(id) else continue
     @events.push(:inherited(worker, job))
     return job
   }
-
-  none
-}
-
-fn Coordinator.hand_over(edit self, scenario: Size, number: Int, worker: WorkerId) -> Job {
-  edit board = @boards[scenario]
-  board.set_holder(number, worker)
-  Job { scenario, trial: board.open[number].saved }
 }
 
 fn Coordinator.issue(edit self, worker: WorkerId) -> Job? {
   scenario = try @loosest()
-  job = Job { scenario, trial: @boards[scenario].issue(worker) }
+  job = Job { scenario, trial: @boards[scenario].issue() }
   @events.push(:issued(worker, job))
   job
 }

@@ -97,6 +97,17 @@ test "a scenario that has stopped gets no more trials" {
   expect effort([village_scenario(0.01, max_trials: 30), village_scenario(0.1)], 200) == [30, 170]
 }
 
+fn Coordinator.has_one_place_for_each_trial(self) -> Bool {
+  places = @abandoned.keys() + @leases.values().flat_map(lease => lease.trials)
+  for scenario, board in @boards {
+    for number, _ in board.open {
+      if places.count(id => id == TrialId { number, scenario }) != 1 { return false }
+    }
+  }
+
+  true
+}
+
 type Node = Int where 0 <= it <= 2
 
 // What a hostile network and unreliable machines can do. Every message that was ever sent may be
@@ -139,6 +150,8 @@ test "after any history of three workers, one survivor reaches a lone runner's a
       :crash(id) => workers[id] = Worker(id)
       :crash_coordinator => coordinator.crash()
     }
+
+    expect coordinator.has_one_place_for_each_trial()
   }
 
   for later in now + 1..now + 300 {

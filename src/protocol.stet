@@ -5,12 +5,14 @@ import ./clinic { Trial }
 pub type Tick = Int
 pub type WorkerId = Int
 
-// A trial, and the position of its scenario in the forecast.
+// `scenario` is a position in the forecast. Lower trial numbers sort first.
+pub data TrialId { number: Int, scenario: Size }
+
+pub TrialId is Ordered
+
 pub data Job { scenario: Size, trial: Trial }
 
-pub fn Job.is_same_trial(self, other: Job) -> Bool {
-  @scenario == other.scenario and @trial.number == other.trial.number
-}
+pub fn Job.id(self) -> TrialId { TrialId { number: @trial.number, scenario: @scenario } }
 
 // From a worker: every trial that it has, as far as it has got.
 pub data Status { worker: WorkerId, jobs: List<Job> }

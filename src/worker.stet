@@ -24,10 +24,10 @@ pub fn Worker.receive(edit self, orders: Orders) {
   @newest_orders = orders.sent_at
 
   kept = @jobs.filter_map(own => {
-    further_along(own, try orders.jobs.first_where(job => job.is_same_trial(own)))
+    further_along(own, try orders.jobs.first_where(job => job.id() == own.id()))
   })
 
-  added = orders.jobs.filter(job => not kept.any(own => own.is_same_trial(job)))
+  added = orders.jobs.filter(job => not kept.any(own => own.id() == job.id()))
   @jobs = kept + added
 }
 
