@@ -119,6 +119,10 @@ fn Cluster.tick(edit self) -> List<Event> {
 // Returns the cluster as it is when the last scenario stops. There's no deadline, since an estimate
 // that was cut short by one would depend on the workers' speed.
 pub fn run(scenarios: [Scenario], setup: Setup, watch: fn(Tick, Event)) -> Cluster {
+  // Each scenario has a series that has stopped, and there's only one such series for a scenario.
+  claim result.coordinator.is_about(scenarios)
+  claim every board in result.coordinator.boards { board.series.has_stopped() }
+
   var cluster = Cluster(scenarios, setup)
   while not cluster.coordinator.is_done() {
     for event in cluster.tick() { watch(cluster.now, event) }

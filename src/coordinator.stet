@@ -20,8 +20,20 @@ pub type Coordinator {
   abandoned: SortedSet<TrialId> = SortedSet(),
   events: List<Event> = [],
 }
+  // No scenario is ever added, dropped or swapped for another.
+  claim every method {
+    @boards.size == (old @boards).size
+      and every at, board in @boards { board.series.scenario == (old @boards)[at].series.scenario }
+  }
+
+pub spec fn Coordinator.is_about(self, scenarios: [Scenario]) -> Bool {
+  @boards.size == scenarios.size
+    and every at, board in @boards { board.series.scenario == scenarios[at] }
+}
 
 pub fn Coordinator.new(scenarios: [Scenario], batch: Batch) -> Coordinator {
+  claim result.is_about(scenarios)
+
   Coordinator { batch, boards: scenarios.map(scenario => Board(scenario)) }
 }
 
