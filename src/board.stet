@@ -23,6 +23,13 @@ pub type Board {
     saved.number == number and saved.model == @series.scenario.model
   }
 
+  // Saved progress never goes backward.
+  claim every method {
+    every number, saved in old @open {
+      if @open.has(number) { @open[number].steps() >= saved.steps() }
+    }
+  }
+
 pub fn Board.new(scenario: Scenario) -> Board {
   claim result.series.scenario == scenario
 
@@ -62,7 +69,7 @@ pub fn Board.save(edit self, trial: Trial) {
   require trial.model == @series.scenario.model
   claim @series.scenario == old @series.scenario
 
-  // Saved progress never goes backward, and this trial's is kept unless it's no longer needed.
+  // This trial's progress is kept unless it's no longer needed, and no closed trial reopens.
   claim every number, saved in @open { saved.steps() >= (old @open)[number].steps() }
   claim if @open.get(trial.number) is some(saved) {
     saved.steps() >= trial.steps() and not trial.is_finished()

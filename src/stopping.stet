@@ -34,6 +34,7 @@ pub fn Tally.plus(self, beds: People) -> Tally {
 
 // The count times the sum of squared distances from the mean. It includes one made-up trial that's
 // a whole surge from the mean, or a streak of outbreaks that die out would pass for a precise zero.
+// It is never negative, for sums that came from real results.
 fn Tally.scatter(self, model: Model) -> i128 {
   surge = model.surge_beds()
   i128(@count) * (@squares + surge * surge) - i128(@total) * @total
@@ -65,6 +66,7 @@ pub fn Tally.verdict(self, scenario: Scenario) -> Verdict? {
 
 pub fn Tally.mean(self) -> Hundredths {
   require @count > 0
+  claim 2 * (result.units * @count - 100 * @total).abs() <= @count
 
   Hundredths.from_ratio(@total, @count, :half_up) else panic("a mean is at most the population")
 }
@@ -76,6 +78,12 @@ pub fn Tally.margin(self, model: Model) -> Hundredths {
   square = Int((z_hundredths * z_hundredths * @scatter(model) + @divisor() - 1) / @divisor())
   root = square.isqrt()
   Hundredths.units(if root * root < square { root + 1 } else { root })
+}
+
+// Nobody is told that an estimate has settled, and shown a margin wider than they asked for.
+pub proof fn settled_is_tight(tally: Tally, scenario: Scenario) {
+  require tally.verdict(scenario) == :settled
+  claim tally.margin(scenario.model) <= scenario.margin
 }
 
 // How loose the estimate is likely to be after this many trials, as the square of its margin over
