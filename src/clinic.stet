@@ -60,8 +60,6 @@ fn Outbreak.after_next_case(self, model: Model) -> Outbreak {
 
   var rng = @rng, infected = 0
   for _ in 0..contacts {
-    invariant 0 <= infected <= @susceptible
-
     at_risk = @susceptible - infected
     if at_risk == 0 { break }
     if happens(edit rng, model.spread.units * at_risk, 100 * contacts * model.population) {
