@@ -21,3 +21,19 @@ SPEC.md is a short brief, so these are decisions that its owner may want to chan
 5. No trial is forgotten: if its worker goes silent, another inherits it, and the forecast finishes.
 6. Saved progress never goes backward.
 7. New trials go to the scenario that is loosest, and never to one that has stopped.
+
+## Other rules
+- The margin is 1.96 standard errors, rounded up to a hundredth. Its made-up busy trial lies
+  `population * admitted_percent / 100` beds from the mean. It widens the margin, and never moves
+  the mean. So a large town with a tight margin needs many trials, even if it's calm.
+- Trial N of every scenario draws the same random numbers, so adding or moving a row changes no
+  other estimate.
+- A scenario that reaches `--max-trials` is still reported, as "out of trials", with its real margin.
+- There's no deadline and no partial estimate, since either would depend on the workers' speed.
+  With loss, delay, crashes and downtime all near their limits, a run takes a very long time.
+- A worker reports every 10 ticks, and when it runs out of work. It loses its trials after more than
+  50 ticks of silence, but what it reports later still counts.
+- A slow worker that keeps reporting keeps its trials, and the estimate waits for them.
+- Abandoned trials go out before new ones, lowest number first.
+- With N results counted, a scenario hands out no trial beyond 2N + 60, even if workers are idle.
+- `--list` puts a ' before a name that a spreadsheet could run as a formula.
