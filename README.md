@@ -50,8 +50,8 @@ input, and 3 if the output couldn't be written.
 
 - A trial that's paused, copied and resumed gives the result that it would have given in one go.
 - An estimate's results are those of trials 1 to N, where N is the first point at which the stopping
-  rule is met. So any two runs that finish have the same results for a scenario, whatever the
-  workers and the network did.
+  rule is met. So two finished runs of a scenario, with the same `--seed` and `--max-trials`, have
+  the same results, whatever the workers and the network did.
 - A run that finishes has such an estimate for every scenario that it was given.
 - The mean is that of those results, to the nearest hundredth. An estimate counts as settled only
   if it has at least 30 trials and its margin is within what was wanted.
