@@ -1,5 +1,5 @@
-import ./clinic { Model }
-import ./helpers { results_alone, village, village_scenario }
+import ./clinic { Model, People }
+import ./helpers { progress, results_alone, stricken, village, village_scenario }
 
 const ordinary = Setup {
   workers: 4,
@@ -101,4 +101,131 @@ test "each trial is handed out once and finishes once, and none after its scenar
 
 test "speeds rise evenly" {
   expect [1, 2, 3, 4].map(worker => Int(ordinary.speed_of(worker))) == [1, 14, 27, 40]
+  expect Setup { ..ordinary, workers: 1 }.speed_of(1) == 1
+}
+
+// Crashes that are frequent, and short enough for the nodes to get some work between them.
+const shaky = Setup { ..ordinary, crash_rate: 20, max_downtime: 8 }
+
+// Shows the cluster before and after each of its first ticks, and what happened in between. Its
+// scenario is far from stopping by then.
+fn for_each_tick(setup: Setup, ticks: Size, check: fn(Cluster, List<Event>, Cluster)) {
+  var cluster = Cluster([Scenario { ..village_scenario(0.01, 100_000), model: stricken }], setup)
+  for _ in 0..ticks {
+    before = copy cluster
+    events = cluster.tick()
+    check(before, events, cluster)
+  }
+}
+
+fn in_flight(cluster: Cluster) -> List<Message> {
+  var network = copy cluster.network, messages = List<Message>()
+  for delay in 1..=cluster.setup.faults.max_delay {
+    messages.append(network.arrivals(cluster.now + delay))
+  }
+
+  messages
+}
+
+fn statuses_in_flight(cluster: Cluster, worker: Int) -> Int {
+  in_flight(cluster).count(message => message is :status(status) and status.worker == worker)
+}
+
+test "a worker that crashes loses its work, and holds and sends nothing while it's down" {
+  var back_at = [0, 0, 0, 0], lost_work = 0
+  for_each_tick(shaky, 1000, (before, events, after) => {
+    for event in events {
+      :worker_crashed(worker, until) = event else continue
+      back_at[worker - 1] = until
+      if before.machines[worker - 1].worker.jobs.any(job => job.trial.steps() > 0) {
+        lost_work += 1
+      }
+    }
+
+    for at, machine in after.machines {
+      expect machine.power.is_on(after.now) == (after.now >= back_at[at])
+      if after.now >= back_at[at] { continue }
+      expect machine.worker.jobs.is_empty()
+      expect statuses_in_flight(after, at + 1) <= statuses_in_flight(before, at + 1)
+    }
+  })
+
+  expect lost_work >= 20
+}
+
+// What a worker that has only just joined would be given.
+fn offer_to_newcomer(cluster: Cluster) -> List<(Int, Int)> {
+  var coordinator = copy cluster.coordinator
+  progress(coordinator.receive(cluster.now, Status { worker: 99, jobs: [] }).jobs)
+}
+
+// `open` has each open trial's number and its saved steps, in order.
+data SavedWork { results: List<People>, open: List<(Int, Int)> }
+
+fn saved_work(cluster: Cluster) -> SavedWork {
+  board = cluster.coordinator.boards[0]
+  open = board.open.map((number, saved) => (number, Int(saved.steps())))
+  SavedWork { results: board.series.results, open: open.sorted() }
+}
+
+test "a coordinator that crashes keeps what was saved, and forgets who holds it" {
+  var forgotten = 0
+  for_each_tick(shaky, 1000, (before, events, after) => {
+    if not events.any(event => event is :coordinator_crashed(_)) { return }
+    expect saved_work(after) == saved_work(before)
+
+    lowest = saved_work(after).open.first_items(shaky.batch)
+    expect offer_to_newcomer(after).first_items(lowest.size) == lowest
+    if offer_to_newcomer(before) != offer_to_newcomer(after) { forgotten += 1 }
+  })
+
+  expect forgotten >= 10
+}
+
+test "a coordinator that's down saves nothing and gives no orders" {
+  var back_at = 0, ticks_down = 0
+  for_each_tick(shaky, 1000, (before, events, after) => {
+    for event in events {
+      if event is :coordinator_crashed(until) { back_at = until }
+    }
+
+    if after.now >= back_at { return }
+    ticks_down += 1
+    expect saved_work(after) == saved_work(before)
+    expect not in_flight(after).any(sent => sent is :orders(orders) and orders.sent_at == after.now)
+  })
+
+  expect ticks_down >= 30
+}
+
+test "a running machine crashes at the rate that was asked for, and for any allowed time" {
+  setup = Setup { ..ordinary, crash_rate: each(0, 1, 50), max_downtime: 4 }
+  var power = Power {}, rng = random.new(1), ticks_up = 0, downtimes = List<Int>()
+  for now in 0..200_000 {
+    was_on = power.is_on(now)
+    if was_on { ticks_up += 1 }
+    if power.may_crash(now, setup, edit rng) {
+      expect was_on
+      downtimes.push(power.back_at - now)
+    }
+  }
+
+  // The count is within three standard deviations.
+  expected = ticks_up * setup.crash_rate / 1000
+  expect (downtimes.size - expected).abs() <= 3 * expected.isqrt()
+  if setup.crash_rate > 0 { expect Set.of(downtimes) == Set.of([1, 2, 3, 4]) }
+}
+
+test "each worker works at its own speed" {
+  // Every worker has its first orders by the third tick.
+  faults = Faults { loss_percent: 0, repeat_percent: 0, max_delay: 1 }
+  var cluster = Cluster([Scenario { ..village_scenario(1), model: stricken }], Setup {
+    ..ordinary,
+    faults,
+    crash_rate: 0,
+  })
+
+  for _ in 0..3 { _ = cluster.tick() }
+  expect cluster.machines.map(machine => Int(machine.worker.jobs[0].trial.steps()))
+    == [1, 14, 27, 40]
 }
