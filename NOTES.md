@@ -34,6 +34,9 @@ SPEC.md is a short brief, so these are decisions that its owner may want to chan
 - A worker reports every 10 ticks, and when it runs out of work. It loses its trials after more than
   50 ticks of silence, but what it reports later still counts.
 - A slow worker that keeps reporting keeps its trials, and the estimate waits for them.
+- The loosest scenario is the one whose margin, once the trials that are out have come in, is likely
+  to be the largest multiple of what's wanted. A tie goes to the earlier row, and a scenario that
+  has no room for another trial is passed over.
 - Abandoned trials go out before new ones, lowest number first.
 - With N results counted, a scenario hands out no trial beyond 2N + 60, even if workers are idle.
 - `--list` puts a ' before a name that a spreadsheet could run as a formula.

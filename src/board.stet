@@ -1,7 +1,7 @@
 // The coordinator's record of one scenario: its results so far, and the trials that are still open.
 import ./clinic { Trial }
 import ./series { Series }
-import ./stopping { Scenario, TrialCount }
+import ./stopping { Looseness, Scenario, TrialCount }
 
 // How many trials may be out before any result has counted.
 const first_lead = 60
@@ -41,6 +41,9 @@ pub fn Board.new(scenario: Scenario) -> Board {
 pub fn Board.can_issue(self) -> Bool {
   // A scenario never stalls: until it stops, it has a trial open or room for a new one.
   claim result or @series.has_stopped() or @open.has(@series.results.size + 1)
+  claim result
+    == (not @series.has_stopped()
+      and @issued < min(@series.scenario.max_trials, 2 * @series.results.size + 60))
   claim if @series.has_stopped() { not result }
 
   @series.needs(@issued + 1)
@@ -49,7 +52,7 @@ pub fn Board.can_issue(self) -> Bool {
 }
 
 // Trials that are still out count too, or every idle worker would rush to the same scenario.
-pub fn Board.looseness(self) -> F64 { @series.tally.looseness(@series.scenario, @issued) }
+pub fn Board.looseness(self) -> Looseness { @series.tally.looseness(@series.scenario, @issued) }
 
 // Opens the next trial in number order.
 pub fn Board.issue(edit self) -> Trial {

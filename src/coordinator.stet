@@ -120,19 +120,41 @@ fn Coordinator.inherit(edit self, worker: WorkerId) -> Job? {
 }
 
 fn Coordinator.issue(edit self, worker: WorkerId) -> Job? {
+  claim if result is some(job) {
+    is_loosest(old @boards, job.scenario)
+      and job.trial.number == (old @boards)[job.scenario].issued + 1
+  }
+
   scenario = try @loosest()
   job = Job { scenario, trial: @boards[scenario].issue() }
   @events.push(:issued(worker, job))
   job
 }
 
-// The loosest scenario that has room for another trial. A tie goes to the earlier one.
+// This scenario has room for another trial, and none that has room is looser. A tie goes to the
+// earlier one.
+spec fn is_loosest(boards: [Board], chosen: Int) -> Bool {
+  0 <= chosen < boards.size and boards[chosen].can_issue() and every at, board in boards {
+    if board.can_issue() {
+      board.looseness() <= boards[chosen].looseness()
+        and (at >= chosen or board.looseness() < boards[chosen].looseness())
+    }
+  }
+}
+
 fn Coordinator.loosest(self) -> Size? {
   claim (result is none) == @boards.all(board => not board.can_issue())
-  claim if result is some(at) { at < @boards.size and @boards[at].can_issue() }
+  claim if result is some(at) { is_loosest(@boards, at) }
 
   var best: Size? = none, highest = 0.0
   for at, board in @boards {
+    invariant (best is none) == every earlier in 0..at { not @boards[earlier].can_issue() }
+    invariant if best is some(chosen) {
+      chosen < at
+        and is_loosest(@boards[..at], chosen)
+        and identical(highest, @boards[chosen].looseness())
+    }
+
     if not board.can_issue() { continue }
     looseness = board.looseness()
     if best is none or looseness > highest {

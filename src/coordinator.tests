@@ -1,6 +1,6 @@
-import ./clinic { Model }
+import ./clinic { Hundredths, Model, People, Percent, Spread }
 import ./helpers {
-  finished_trial, progress, results_alone, stricken, trial_after, village_scenario,
+  finished_trial, progress, results_alone, stricken, trial_after, village, village_scenario,
 }
 import ./worker { Worker }
 
@@ -95,6 +95,73 @@ test "effort goes to the scenario whose results vary more" {
 
 test "a scenario that has stopped gets no more trials" {
   expect effort([village_scenario(0.01, max_trials: 30), village_scenario(0.1)], 200) == [30, 170]
+}
+
+// The scenario of each trial in the first batch that's handed out.
+fn first_batch(scenarios: [Scenario], batch: Batch) -> List<Int> {
+  var coordinator = Coordinator(scenarios, batch)
+  coordinator.receive(0, Status { worker: 1, jobs: [] }).jobs.map(job => Int(job.scenario))
+}
+
+test "a tie goes to the earlier scenario, and trials that are still out make one less loose" {
+  // A scenario that has no trials yet counts as having one.
+  same = village_scenario(1)
+  expect first_batch([same, same, same], 9) == [0, 0, 1, 1, 2, 2, 0, 1, 2]
+
+  // Half the margin is as loose with 4 trials out, and again with 8, as the other is with 1 and 2.
+  expect first_batch([same, village_scenario(0.5)], 12) == [1, 1, 1, 1, 0, 0, 1, 1, 1, 1, 0, 1]
+}
+
+// The margin that a textbook would expect from this many trials, over the one that's wanted.
+fn expected_looseness(scenario: Scenario, results: [People], trials: Int) -> F64 {
+  surge = (F64(scenario.model.population * scenario.model.admitted_percent) / 100.0).ceil()
+  var variance = surge * surge
+  if results.size >= 2 {
+    mean = F64(results.sum()) / F64(results.size)
+    for beds in results { variance += (F64(beds) - mean).powi(2) }
+    variance /= F64(results.size - 1)
+  }
+
+  1.96 * (variance / F64(max(trials, 1))).sqrt() / (F64(scenario.margin.units) / 100.0)
+}
+
+type MarginUnits = Int where 1 <= it <= 300
+data Town { spread: Spread, admitted_percent: Percent, margin: MarginUnits }
+
+test "each new trial goes to the loosest scenario that has room, however the results come in" (
+  towns: [Town; 3],
+  picks: [u8; 200],
+) {
+  scenarios = towns.map(town => Scenario {
+    ..village_scenario(Hundredths.units(town.margin), max_trials: 80),
+    model: Model { ..village, spread: town.spread, admitted_percent: town.admitted_percent },
+  })
+
+  // A new worker asks each time, and may bring the result of any trial that's out.
+  var coordinator = Coordinator(scenarios, batch: 1), out = List<Job>(), issued = [0, 0, 0]
+  for worker, pick in picks {
+    var done = List<Job>()
+    if pick % 4 != 3 and not out.is_empty() {
+      job = out.remove(Int(pick) % out.size)
+      done.push(Job { ..job, trial: finished_trial(job.trial.model, job.trial.number) })
+    }
+
+    given = coordinator.receive(0, Status { worker, jobs: done }).jobs
+    var candidates = Map<Int, F64>()
+    for at, board in coordinator.boards {
+      results = board.series.results
+      if board.series.has_stopped() or issued[at] >= min(80, 2 * results.size + 60) { continue }
+      candidates[at] = expected_looseness(scenarios[at], results, issued[at])
+    }
+
+    expect given.size == min(1, candidates.size)
+    for job in given {
+      expect candidates.get(job.scenario) is some(chosen)
+        and candidates.all((_, other) => other <= chosen * (1.0 + 1e-9))
+      issued[job.scenario] += 1
+      out.push(job)
+    }
+  }
 }
 
 fn Coordinator.has_one_place_for_each_trial(self) -> Bool {

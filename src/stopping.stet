@@ -86,9 +86,12 @@ pub proof fn settled_is_tight(tally: Tally, scenario: Scenario) {
   claim tally.margin(scenario.model) <= scenario.margin
 }
 
+// Any two of these can be compared.
+pub type Looseness = F64 where not it.is_nan()
+
 // How loose the estimate is likely to be after this many trials, as the square of its margin over
 // the margin that's wanted. This only steers effort, so floats will do.
-pub fn Tally.looseness(self, scenario: Scenario, trials: TrialCount) -> F64 {
+pub fn Tally.looseness(self, scenario: Scenario, trials: TrialCount) -> Looseness {
   variance = if @count < 2 {
     F64(scenario.model.surge_beds()).powi(2)
   } else {
