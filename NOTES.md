@@ -37,6 +37,7 @@ SPEC.md is a short brief, so these are decisions that its owner may want to chan
 - The loosest scenario is the one whose margin, once the trials that are out have come in, is likely
   to be the largest multiple of what's wanted. A tie goes to the earlier row, and a scenario that
   has no room for another trial is passed over.
-- Abandoned trials go out before new ones, lowest number first.
+- Abandoned trials go out before new ones, lowest number first, and then in the order of their rows.
+  But a worker that turns up again first gets back those that it reports, if nobody has taken them.
 - With N results counted, a scenario hands out no trial beyond 2N + 60, even if workers are idle.
 - `--list` puts a ' before a name that a spreadsheet could run as a formula.

@@ -67,6 +67,52 @@ test "a crash keeps saved progress, and frees every trial" {
   expect coordinator.hear(11, 2, []) == [(1, 25), (2, 0)]
 }
 
+// Each job's trial number, and its scenario.
+fn numbers(jobs: [Job]) -> List<(Int, Int)> {
+  jobs.map(job => (job.trial.number, Int(job.scenario)))
+}
+
+test "abandoned trials go out lowest number first, whatever their scenario, and before new ones" {
+  same = village_scenario(1)
+  var coordinator = Coordinator([same, same], batch: 3)
+  for worker in [1, 2] { _ = coordinator.receive(0, Status { worker, jobs: [] }) }
+  if each(true, false) { coordinator.crash() } else { coordinator.tick(51) }
+
+  var given = List<Job>()
+  for worker in [3, 4, 5] {
+    given.append(coordinator.receive(51, Status { worker, jobs: [] }).jobs)
+  }
+
+  expect numbers(given) == [(1, 0), (1, 1), (2, 0), (2, 1), (3, 0), (3, 1), (4, 0), (4, 1), (5, 0)]
+}
+
+test "any status renews a lease, and only a worker that's silent is said to be" {
+  var coordinator = one_scenario()
+  for worker in [1, 2] { _ = coordinator.hear(0, worker, []) }
+  _ = coordinator.hear(40, 1, [])
+  expect coordinator.hear(90, 3, []) == [(3, 0), (4, 0)]
+  expect coordinator.take_events().filter_map(event => {
+    if event is :went_silent(worker) { worker } else { none }
+  }) == [2]
+}
+
+test "every trial in a status is saved, even in the largest batch" {
+  var coordinator = Coordinator([Scenario { ..village_scenario(0.01), model: stricken }], 100)
+  _ = coordinator.hear(0, 1, [])
+  _ = coordinator.hear(1, 1, List.filled_by(60, at => (at + 1, Size(60))))
+  reported = List.filled_by(100, at => (at + 61, Size(at % 59 + 1)))
+  expect coordinator.hear(2, 1, reported) == reported.map(((number, steps)) => (number, Int(steps)))
+}
+
+test "a worker ignores the coordinator's older orders, if they arrive last" {
+  var coordinator = one_scenario(), worker = Worker(1)
+  older = coordinator.receive(5, Status { worker: 1, jobs: [] })
+  done = [Job { scenario: 0, trial: trial_after(60, 1) }]
+  worker.receive(coordinator.receive(6, Status { worker: 1, jobs: done }))
+  worker.receive(older)
+  expect progress(worker.jobs) == [(2, 0), (3, 0)]
+}
+
 // How many of the first `count` trials go to each scenario, if each is finished at once.
 fn effort(scenarios: [Scenario], count: Int) -> List<Int> {
   var coordinator = Coordinator(scenarios, batch: 1), jobs = List<Job>()
