@@ -28,7 +28,7 @@ pub fn village_scenario(margin: Margin, max_trials: MaxTrials = 1000) -> Scenari
 
 // What one person would get by running trials 1, 2, 3 and so on until the rule says to stop.
 pub fn results_alone(scenario: Scenario) -> List<People> {
-  var results = List<People>(), tally = Tally {}
+  var results = List<People>(), tally = Tally()
   while tally.verdict(scenario) is none {
     beds = beds_of(scenario.model, results.size + 1)
     results.push(beds)

@@ -13,7 +13,7 @@ pub spec fn is_enough(scenario: Scenario, results: [People]) -> Bool {
 pub type Series {
   pub readonly scenario: Scenario,
   pub readonly results: List<People> = [],  // of trials 1, 2, 3 and so on
-  pub readonly tally: Tally = Tally {},
+  pub readonly tally: Tally = Tally(),
   early: Map<Int, People> = Map(),  // by trial number, waiting for an earlier trial
 }
   // The results are those of an unbroken run of trials, from the first.

@@ -30,7 +30,7 @@ test "quick trials don't crowd out slow ones, as they would in a plain average" 
   for trial in trials { series.record(trial) }
   expect series.results == results_alone(scenario)
 
-  var quickest = Tally {}
+  var quickest = Tally()
   for trial in trials.first_items(series.results.size) {
     quickest = quickest.plus(beds_of(village, trial.number))
   }

@@ -22,20 +22,31 @@ pub data Scenario { name: Text, model: Model, margin: Margin, max_trials: MaxTri
 pub type Verdict = settled | out_of_trials
 
 // The sums of some trials' results.
-pub data Tally { count: TrialCount = 0, total: Int = 0, squares: Int = 0 }
+pub type Tally {
+  pub readonly count: TrialCount,
+  pub readonly total: Int,
+  pub readonly squares: Int,
+}
   where 0 <= total <= count * clinic.max_population,
     0 <= squares <= count * clinic.max_population * clinic.max_population
+  // The variance is never negative, so it always has a square root.
+  claim @total * @total <= @count * @squares
+
+pub fn Tally.new() -> Tally { Tally { count: 0, total: 0, squares: 0 } }
 
 pub fn Tally.plus(self, beds: People) -> Tally {
   require @count < trial_limit
 
+  prove 0 <= (@total - @count * beds) * (@total - @count * beds)
+  prove 2 * @total * beds <= @squares + @count * beds * beds
   Tally { count: @count + 1, total: @total + beds, squares: @squares + beds * beds }
 }
 
 // The count times the sum of squared distances from the mean. It includes one made-up trial that's
 // a whole surge from the mean, or a streak of outbreaks that die out would pass for a precise zero.
-// It is never negative, for sums that came from real results.
 fn Tally.scatter(self, model: Model) -> i128 {
+  claim result >= 0
+
   surge = model.surge_beds()
   i128(@count) * (@squares + surge * surge) - i128(@total) * @total
 }
@@ -43,14 +54,16 @@ fn Tally.scatter(self, model: Model) -> i128 {
 // Divide the scatter by this to get the square of the standard error.
 fn Tally.divisor(self) -> Int { @count * @count * (@count - 1) }
 
-// Says that 1.96 * sqrt(variance / count) is within the margin, with both sides squared and the
-// divisions multiplied out.
+// Says that 1.96 * sqrt(variance / count) is at most `margin` hundredths, with both sides squared
+// and the divisions multiplied out.
+pub spec fn is_within(model: Model, margin: Int, count: Int, total: Int, squares: Int) -> Bool {
+  surge = (model.population * model.admitted_percent + 99) / 100
+  196 * 196 * (count * (squares + surge * surge) - total * total)
+    <= margin * margin * (count * count * (count - 1))
+}
+
 pub spec fn is_precise(scenario: Scenario, count: Int, total: Int, squares: Int) -> Bool {
-  surge = (scenario.model.population * scenario.model.admitted_percent + 99) / 100
-  margin = scenario.margin.units
-  count >= 30
-    and 196 * 196 * (count * (squares + surge * surge) - total * total)
-      <= margin * margin * (count * count * (count - 1))
+  count >= 30 and is_within(scenario.model, scenario.margin.units, count, total, squares)
 }
 
 // Returns none if the scenario needs more trials.
@@ -74,6 +87,11 @@ pub fn Tally.mean(self) -> Hundredths {
 // The 95% margin of the mean. It's rounded up, so it never looks tighter than it is.
 pub fn Tally.margin(self, model: Model) -> Hundredths {
   require @count > 1
+  claim never panics
+
+  // It's wide enough, and a hundredth less wouldn't be.
+  claim result >= 0 and is_within(model, result.units, @count, @total, @squares)
+  claim result == 0 or not is_within(model, result.units - 1, @count, @total, @squares)
 
   square = Int((z_hundredths * z_hundredths * @scatter(model) + @divisor() - 1) / @divisor())
   root = square.isqrt()
@@ -84,6 +102,18 @@ pub fn Tally.margin(self, model: Model) -> Hundredths {
 pub proof fn settled_is_tight(tally: Tally, scenario: Scenario) {
   require tally.verdict(scenario) == :settled
   claim tally.margin(scenario.model) <= scenario.margin
+}
+
+// An estimate that ran out of trials is shown a margin that's wider than was asked for.
+pub proof fn out_of_trials_is_loose(tally: Tally, scenario: Scenario) {
+  require tally.verdict(scenario) == :out_of_trials
+  claim tally.margin(scenario.model) > scenario.margin
+}
+
+// Results that are all alike don't pass for certainty, unless nobody can need a bed.
+pub proof fn margin_is_never_zero(tally: Tally, model: Model) {
+  require tally.count > 1, model.admitted_percent > 0
+  claim tally.margin(model) > 0
 }
 
 // Any two of these can be compared.

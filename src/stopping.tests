@@ -1,7 +1,7 @@
 import ./helpers { beds_of, village, village_scenario }
 
 fn tally_of(results: [People]) -> Tally {
-  var tally = Tally {}
+  var tally = Tally()
   for beds in results { tally = tally.plus(beds) }
   tally
 }
@@ -67,13 +67,13 @@ test "more trials, or a wider margin, make a scenario less loose" {
 
 test "settled estimates are within their margin of the truth about 95 times in 100" {
   set_time_limit(120s)
-  var long_run = Tally {}
+  var long_run = Tally()
   for number in 1..=20_000 { long_run = long_run.plus(beds_of(village, number)) }
 
   var hits = 0
   for seed in 2..202 {
     scenario = Scenario { ..village_scenario(0.5), model: Model { ..village, seed } }
-    var tally = Tally {}
+    var tally = Tally()
     while tally.verdict(scenario) is none {
       tally = tally.plus(beds_of(scenario.model, tally.count + 1))
     }
