@@ -31,7 +31,7 @@ pub type Board {
   }
 
 pub fn Board.new(scenario: Scenario) -> Board {
-  claim result.series.scenario == scenario
+  claim result.series.scenario == scenario and result.open.is_empty()
 
   Board { series: Series(scenario) }
 }

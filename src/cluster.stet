@@ -60,6 +60,8 @@ pub type Cluster {
   pub readonly network: Network<Message>,
   pub readonly counts: Counts = Counts {},
 }
+  // Whatever crashes and whichever messages arrive, no trial is forgotten.
+  claim @coordinator.tracks_every_trial()
 
 fn Cluster.new(scenarios: [Scenario], setup: Setup) -> Cluster {
   Cluster {

@@ -1,6 +1,6 @@
 // The rules that the coordinator follows. Timing decides who works on what, but it can't reach an
 // estimate, which only a Series makes.
-import sorted { SortedSet }
+import sorted { SortedMap }
 import ./board { Board }
 import ./events { Event }
 import ./protocol { Job, Orders, Status, Tick, TrialId, WorkerId, lease_ticks }
@@ -17,9 +17,16 @@ pub type Coordinator {
   batch: Batch,
   pub readonly boards: List<Board>,  // one for each scenario
   leases: Map<WorkerId, Lease> = Map(),
-  abandoned: SortedSet<TrialId> = SortedSet(),
+  abandoned: SortedMap<TrialId, ()> = SortedMap(),
   events: List<Event> = [],
 }
+  claim @abandoned.is_valid()
+
+  // No trial is forgotten.
+  claim every pub method {
+    if (old self).tracks_every_trial() { @tracks_every_trial() }
+  }
+
   // No scenario is ever added, dropped or swapped for another.
   claim every method {
     @boards.size == (old @boards).size
@@ -31,8 +38,23 @@ pub spec fn Coordinator.is_about(self, scenarios: [Scenario]) -> Bool {
     and every at, board in @boards { board.series.scenario == scenarios[at] }
 }
 
+spec fn is_open(boards: [Board], id: TrialId) -> Bool {
+  id.scenario < boards.size and boards[id.scenario].open.has(id.number)
+}
+
+spec fn is_leased(leases: Map<WorkerId, Lease>, id: TrialId) -> Bool {
+  any _, lease in leases { lease.trials.has(id) }
+}
+
+// Each open trial is in some worker's lease, or is waiting to be inherited.
+pub spec fn Coordinator.tracks_every_trial(self) -> Bool {
+  every id: TrialId {
+    if is_open(@boards, id) { @abandoned.has(id) or is_leased(@leases, id) }
+  }
+}
+
 pub fn Coordinator.new(scenarios: [Scenario], batch: Batch) -> Coordinator {
-  claim result.is_about(scenarios)
+  claim result.is_about(scenarios) and result.tracks_every_trial()
 
   Coordinator { batch, boards: scenarios.map(scenario => Board(scenario)) }
 }
@@ -49,6 +71,17 @@ pub fn Coordinator.receive(edit self, now: Tick, status: Status) -> Orders {
 
   var jobs = @jobs_held_by(worker)
   while jobs.size < @batch {
+    invariant identical(@leases, old @leases)
+    invariant if (old self).tracks_every_trial() {
+      every id: TrialId {
+        if is_open(@boards, id) {
+          @abandoned.has(id)
+            or jobs.any(job => job.id() == id)
+            or any other, lease in @leases { other != worker and lease.trials.has(id) }
+        }
+      }
+    }
+
     jobs.push(@give_back(status) else @inherit(worker) else @issue(worker) else break)
   }
 
@@ -75,11 +108,26 @@ pub fn Coordinator.crash(edit self) {
 }
 
 fn Coordinator.release(edit self, worker: WorkerId) {
+  claim identical(@boards, old @boards)
+  claim not @leases.has(worker)
+  claim every other: WorkerId {
+    other == worker or @leases.get(other) == (old @leases).get(other)
+  }
+
+  claim every id: TrialId {
+    @abandoned.has(id) == ((old @abandoned).has(id) or (old @leases)[worker].trials.has(id))
+  }
+
   lease = @leases.swap_remove(worker) else panic("only a worker with a lease is released")
-  for id in lease.trials { _ = @abandoned.add(id) }
+  for id in lease.trials { _ = @abandoned.put(id, ()) }
 }
 
 fn Coordinator.save(edit self, worker: WorkerId, job: Job) {
+  claim identical(@leases, old @leases) and identical(@abandoned, old @abandoned)
+  claim every id: TrialId {
+    if is_open(@boards, id) { is_open(old @boards, id) }
+  }
+
   edit board = @boards[job.scenario]
   if not board.open.has(job.trial.number) { return }
 
@@ -92,18 +140,45 @@ fn Coordinator.save(edit self, worker: WorkerId, job: Job) {
 
 // A trial as it was last saved, or none if it has closed.
 fn Coordinator.open_job(self, id: TrialId) -> Job? {
+  claim (result is not none) == is_open(@boards, id)
+  claim if result is some(job) { job.id() == id }
+
   Job { scenario: id.scenario, trial: try @boards[id.scenario].open.get(id.number) }
 }
 
 fn Coordinator.jobs_held_by(self, worker: WorkerId) -> List<Job> {
+  claim if @leases.get(worker) is some(lease) {
+    every id in lease.trials {
+      if is_open(@boards, id) { result.any(job => job.id() == id) }
+    }
+  }
+
   lease = @leases.get(worker) else return []
   lease.trials.filter_map(id => @open_job(id))
 }
 
+// Of the open trials that were abandoned, only this one has been taken, and nothing else changed.
+spec fn took_only(before: Coordinator, after: Coordinator, taken: Job?) -> Bool {
+  identical(after.boards, before.boards)
+    and identical(after.leases, before.leases)
+    and every id: TrialId {
+      if is_open(before.boards, id) {
+        before.abandoned.has(id)
+          == (after.abandoned.has(id) or (taken is some(job) and job.id() == id))
+      }
+    }
+}
+
 // A worker that was only out of touch keeps a trial, unless another has taken it meanwhile.
 fn Coordinator.give_back(edit self, status: Status) -> Job? {
+  claim took_only(old self, self, result)
+
   for reported in status.jobs {
-    if @abandoned.remove(reported.id()) and @open_job(reported.id()) is some(job) { return job }
+    invariant took_only(old self, self, none)
+
+    if @abandoned.remove(reported.id()) is not none and @open_job(reported.id()) is some(job) {
+      return job
+    }
   }
 
   none
@@ -111,8 +186,19 @@ fn Coordinator.give_back(edit self, status: Status) -> Job? {
 
 // An abandoned trial holds up every result after it, so it goes out before any new one.
 fn Coordinator.inherit(edit self, worker: WorkerId) -> Job? {
+  claim took_only(old self, self, result)
+
+  // It's the lowest-numbered one that's still open, and none is left behind if there's no result.
+  claim every id: TrialId {
+    if (old @abandoned).has(id) and is_open(@boards, id) {
+      result is some(job) and job.trial.number <= id.number
+    }
+  }
+
   loop {
-    id = try @abandoned.pop_first()
+    invariant took_only(old self, self, none)
+
+    id = (try @abandoned.pop_first()).key
     job = @open_job(id) else continue
     @events.push(:inherited(worker, job))
     return job
@@ -123,6 +209,11 @@ fn Coordinator.issue(edit self, worker: WorkerId) -> Job? {
   claim if result is some(job) {
     is_loosest(old @boards, job.scenario)
       and job.trial.number == (old @boards)[job.scenario].issued + 1
+  }
+
+  claim identical(@leases, old @leases) and identical(@abandoned, old @abandoned)
+  claim every id: TrialId {
+    is_open(@boards, id) == (is_open(old @boards, id) or (result is some(job) and job.id() == id))
   }
 
   scenario = try @loosest()
