@@ -30,6 +30,16 @@ pub type Board {
     }
   }
 
+// No result has gone, no trial has reopened, and each that's still open is at least as far along.
+pub spec fn Board.carries_on_from(self, earlier: Board) -> Bool {
+  @series.results.size >= earlier.series.results.size
+    and @issued >= earlier.issued
+    and every number, saved in @open {
+      number > earlier.issued
+        or (earlier.open.has(number) and saved.steps() >= earlier.open[number].steps())
+    }
+}
+
 pub fn Board.new(scenario: Scenario) -> Board {
   claim result.series.scenario == scenario and result.open.is_empty()
 

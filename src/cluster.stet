@@ -63,6 +63,9 @@ pub type Cluster {
   // Whatever crashes and whichever messages arrive, no trial is forgotten.
   claim @coordinator.tracks_every_trial()
 
+  // Nor is any result or saved progress lost.
+  claim every method { @coordinator.carries_on_from(old @coordinator) }
+
 fn Cluster.new(scenarios: [Scenario], setup: Setup) -> Cluster {
   Cluster {
     setup,

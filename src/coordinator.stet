@@ -33,6 +33,14 @@ pub type Coordinator {
       and every at, board in @boards { board.series.scenario == (old @boards)[at].series.scenario }
   }
 
+  // Not even a crash loses a result or any saved progress.
+  claim every method { @carries_on_from(old self) }
+
+pub spec fn Coordinator.carries_on_from(self, earlier: Coordinator) -> Bool {
+  @boards.size == earlier.boards.size
+    and every at, board in @boards { board.carries_on_from(earlier.boards[at]) }
+}
+
 pub spec fn Coordinator.is_about(self, scenarios: [Scenario]) -> Bool {
   @boards.size == scenarios.size
     and every at, board in @boards { board.series.scenario == scenarios[at] }
@@ -53,6 +61,18 @@ pub spec fn Coordinator.tracks_every_trial(self) -> Bool {
   }
 }
 
+spec fn is_as_saved(boards: [Board], job: Job) -> Bool {
+  is_open(boards, job.id()) and identical(job.trial, boards[job.scenario].open[job.trial.number])
+}
+
+spec fn Coordinator.has_waiting_trial(self) -> Bool {
+  any id: TrialId { @abandoned.has(id) and is_open(@boards, id) }
+}
+
+spec fn Coordinator.has_work_to_give(self) -> Bool {
+  @has_waiting_trial() or any board in @boards { board.can_issue() }
+}
+
 pub fn Coordinator.new(scenarios: [Scenario], batch: Batch) -> Coordinator {
   claim result.is_about(scenarios) and result.tracks_every_trial()
 
@@ -66,12 +86,36 @@ pub fn Coordinator.take_events(edit self) -> List<Event> { replace(edit @events,
 
 // Saves what the worker has done, tops up its batch, and returns all that it should now hold.
 pub fn Coordinator.receive(edit self, now: Tick, status: Status) -> Orders {
+  // The orders are the worker's new lease, and nobody else's changes.
+  claim result.worker == status.worker and @leases[status.worker].last_heard == now
+  claim @leases[status.worker].trials == result.jobs.map(job => job.id())
+  claim every other: WorkerId {
+    other == status.worker or @leases.get(other) == (old @leases).get(other)
+  }
+
+  // A trial is sent as it was last saved, so whoever inherits it gets its progress too.
+  claim every job in result.jobs { is_as_saved(@boards, job) }
+
+  // A worker isn't left short of work while there's any to give.
+  claim result.jobs.size >= @batch or not @has_work_to_give()
+
+  // No new trial is opened while an abandoned one is left waiting.
+  claim if @has_waiting_trial() {
+    every at, board in @boards { board.issued == (old @boards)[at].issued }
+  }
+
   worker = status.worker
   for job in status.jobs { @save(worker, job) }
 
   var jobs = @jobs_held_by(worker)
   while jobs.size < @batch {
     invariant identical(@leases, old @leases)
+    invariant @carries_on_from(old self)
+    invariant every job in jobs { is_as_saved(@boards, job) }
+    invariant if @has_waiting_trial() {
+      every at, board in @boards { board.issued == (old @boards)[at].issued }
+    }
+
     invariant if (old self).tracks_every_trial() {
       every id: TrialId {
         if is_open(@boards, id) {
@@ -86,16 +130,28 @@ pub fn Coordinator.receive(edit self, now: Tick, status: Status) -> Orders {
   }
 
   @leases[worker] = Lease { last_heard: now, trials: jobs.map(job => job.id()) }
+  prove every job in jobs { @leases[worker].trials.has(job.id()) }
+  prove every job in jobs { is_leased(@leases, job.id()) }
+  prove every other, lease in old @leases {
+    other == worker or every id in lease.trials { is_leased(@leases, id) }
+  }
+
   Orders { worker, sent_at: now, jobs }
 }
 
 // Frees the trials of every worker that has been silent for too long.
 pub fn Coordinator.tick(edit self, now: Tick) {
+  claim every worker, lease in old @leases { @leases.has(worker) == (now - lease.last_heard <= 50) }
+
   silent = @leases.filter_map((worker, lease) => {
     if now - lease.last_heard > lease_ticks { worker } else { none }
   })
 
-  for worker in silent {
+  prove every worker, lease in @leases { silent.has(worker) == (now - lease.last_heard > 50) }
+  for at, worker in silent {
+    invariant if (old self).tracks_every_trial() { @tracks_every_trial() }
+    invariant every other, _ in old @leases { @leases.has(other) == not silent[..at].has(other) }
+
     @events.push(:went_silent(worker))
     @release(worker)
   }
@@ -104,26 +160,37 @@ pub fn Coordinator.tick(edit self, now: Tick) {
 // A crash keeps the results and the saved progress, and loses track of the workers. Their next
 // statuses say who has what.
 pub fn Coordinator.crash(edit self) {
+  claim identical(@boards, old @boards)
+  claim every worker: WorkerId { not @leases.has(worker) }
+
   for worker in @leases.keys() { @release(worker) }
 }
 
 fn Coordinator.release(edit self, worker: WorkerId) {
   claim identical(@boards, old @boards)
-  claim not @leases.has(worker)
   claim every other: WorkerId {
-    other == worker or @leases.get(other) == (old @leases).get(other)
+    @leases.has(other) == (other != worker and (old @leases).has(other))
   }
 
-  claim every id: TrialId {
-    @abandoned.has(id) == ((old @abandoned).has(id) or (old @leases)[worker].trials.has(id))
-  }
+  claim if (old self).tracks_every_trial() { @tracks_every_trial() }
 
   lease = @leases.swap_remove(worker) else panic("only a worker with a lease is released")
   for id in lease.trials { _ = @abandoned.put(id, ()) }
+
+  // This lease's trials are now abandoned, and every other trial is where it was.
+  prove every id in lease.trials { @abandoned.has(id) }
+  prove every id: TrialId {
+    if (old @abandoned).has(id) { @abandoned.has(id) }
+  }
+
+  prove every other, kept in old @leases {
+    other == worker or every id in kept.trials { is_leased(@leases, id) }
+  }
 }
 
 fn Coordinator.save(edit self, worker: WorkerId, job: Job) {
   claim identical(@leases, old @leases) and identical(@abandoned, old @abandoned)
+  claim every at, board in @boards { board.issued == (old @boards)[at].issued }
   claim every id: TrialId {
     if is_open(@boards, id) { is_open(old @boards, id) }
   }
@@ -141,12 +208,13 @@ fn Coordinator.save(edit self, worker: WorkerId, job: Job) {
 // A trial as it was last saved, or none if it has closed.
 fn Coordinator.open_job(self, id: TrialId) -> Job? {
   claim (result is not none) == is_open(@boards, id)
-  claim if result is some(job) { job.id() == id }
+  claim if result is some(job) { job.id() == id and is_as_saved(@boards, job) }
 
   Job { scenario: id.scenario, trial: try @boards[id.scenario].open.get(id.number) }
 }
 
 fn Coordinator.jobs_held_by(self, worker: WorkerId) -> List<Job> {
+  claim every job in result { is_as_saved(@boards, job) }
   claim if @leases.get(worker) is some(lease) {
     every id in lease.trials {
       if is_open(@boards, id) { result.any(job => job.id() == id) }
@@ -172,6 +240,7 @@ spec fn took_only(before: Coordinator, after: Coordinator, taken: Job?) -> Bool 
 // A worker that was only out of touch keeps a trial, unless another has taken it meanwhile.
 fn Coordinator.give_back(edit self, status: Status) -> Job? {
   claim took_only(old self, self, result)
+  claim if result is some(job) { is_as_saved(@boards, job) }
 
   for reported in status.jobs {
     invariant took_only(old self, self, none)
@@ -187,8 +256,12 @@ fn Coordinator.give_back(edit self, status: Status) -> Job? {
 // An abandoned trial holds up every result after it, so it goes out before any new one.
 fn Coordinator.inherit(edit self, worker: WorkerId) -> Job? {
   claim took_only(old self, self, result)
+  claim if result is some(job) { is_as_saved(@boards, job) }
+  claim if result is none {
+    every id: TrialId { not @abandoned.has(id) }
+  }
 
-  // It's the lowest-numbered one that's still open, and none is left behind if there's no result.
+  // It's the lowest-numbered one that's still open.
   claim every id: TrialId {
     if (old @abandoned).has(id) and is_open(@boards, id) {
       result is some(job) and job.trial.number <= id.number
@@ -214,6 +287,15 @@ fn Coordinator.issue(edit self, worker: WorkerId) -> Job? {
   claim identical(@leases, old @leases) and identical(@abandoned, old @abandoned)
   claim every id: TrialId {
     is_open(@boards, id) == (is_open(old @boards, id) or (result is some(job) and job.id() == id))
+  }
+
+  claim if result is some(job) { is_as_saved(@boards, job) }
+  claim if result is none {
+    identical(self, old self) and not @boards.any(board => board.can_issue())
+  }
+
+  claim every job: Job {
+    if is_as_saved(old @boards, job) { is_as_saved(@boards, job) }
   }
 
   scenario = try @loosest()
