@@ -99,6 +99,61 @@ test "the trace tells what happened, and leaves the estimates alone" with scenar
   })
 }
 
+fn last_number(line: Str) -> Int {
+  line.words().last()?.to_int() else panic("there's no number")
+}
+
+test "the summary adds up the trace" with scenarios {
+  with_tool(() => {
+    result = run_command("varied --trace --slowest 1 --fastest 3 --crashes 5 --loss 30 --repeats 0")
+    lines = result.stderr.lines()
+    given = lines.count(line => line.contains(" is given "))
+    used = lines.filter(line => line.contains(" stops at ")).sum(last_number)
+    inherited = lines.filter(line => line.contains(" inherits ")).map(last_number)
+    expect given > used and inherited.count(cases => cases > 0) > 1
+
+    [.., last_event, ticks, trials, messages, crashes, inheritance] =
+      lines else panic("there's no summary")
+    expect last_event.starts_with("tick {last_number(ticks)}: ")
+    expect trials == "trials: {given} handed out, {used} used"
+    expect crashes == "crashes: {lines.count(line => line.contains(" crashes, "))}"
+    expect inheritance
+      == "inherited: {inherited.size} trials, with {inherited.sum()} cases already done"
+    expect messages.words().filter_map(word => word.to_int()) is [sent, lost, 0]
+      and 27 * sent < 100 * lost < 33 * sent
+  })
+}
+
+test "each option reaches its own part of the cluster" with scenarios {
+  setup = Setup {
+    workers: 2,
+    slowest: 3,
+    fastest: 4,
+    batch: 5,
+    faults: Faults { loss_percent: 6, repeat_percent: 7, max_delay: 8 },
+    crash_rate: 9,
+    max_downtime: 10,
+    seed: 11,
+  }
+
+  direct = cluster.run(scenario_file.parse(varied, 12, 100), setup, (_, _) => {})
+  speeds = "--workers 2 --slowest 3 --fastest 4 --batch 5"
+  faults = "--loss 6 --repeats 7 --delay 8 --crashes 9 --downtime 10 --fault-seed 11"
+  with_tool(() => {
+    result = run_command("varied {speeds} {faults} --seed 12 --max-trials 100")
+    expect result.stderr == "{report.summary(direct)}\n"
+  })
+}
+
+test "adding or moving a row changes no other estimate" with scenarios {
+  [header, village, hamlet] = varied.lines() else panic("there are two scenarios")
+  with_tool(() => {
+    usual = run_command("varied").stdout.lines().map(line => "{line}")
+    moved = run_command("-", input: "{header}\nother,30,2,1.5,30,0.3\n{hamlet}\n{village}")
+    expect moved.stdout.lines()[2..] == [usual[2], usual[1]]
+  })
+}
+
 test "another seed gives other trials" with scenarios {
   with_tool(() => {
     expect run_command("varied --seed 2").stdout != run_command("varied").stdout

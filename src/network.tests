@@ -28,3 +28,10 @@ test "a faulty network loses, repeats and reorders at about the rates that were 
   expect not deliveries(edit network).is_sorted()
   expect 250 < network.lost < 350 and 45 < network.repeated < 95
 }
+
+test "every delay up to the longest happens" {
+  faults = Faults { loss_percent: 0, repeat_percent: 0, max_delay: 40 }
+  var network = Network<Int>(faults, random.new(1))
+  delays = deliveries(edit network).map(((_, delay)) => delay)
+  expect Set.of(delays) == Set.of(List.filled_by(40, at => at + 1))
+}
