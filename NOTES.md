@@ -7,6 +7,10 @@ SPEC.md is a short brief, so these are decisions that its owner may want to chan
   margin of its mean is within the margin that was asked for. A rule that watches the results can
   still lean a little, whatever the workers do, since a calm streak looks precise. So the margin
   always allows for one very busy trial that hasn't been seen yet.
+- **Must a margin hold the truth 95 times in 100?** Today it doesn't always: README.md has counts
+  from 865 to 1,000 in 1,000. The worst is at a margin of 0.01, where rounding the mean matters.
+  Printing another decimal place, or adding that rounding to the margin, would help there. The first
+  changes the table's format, and the second changes where scenarios stop, so neither was done.
 - **Which demand is wanted?** The estimate is the mean of each trial's busiest week. A planner may
   also want a high percentile, which would need a stopping rule of its own.
 - **What survives a crash?** A worker keeps nothing, and saves its progress by sending it to the

@@ -13,8 +13,9 @@ others, and N depends only on their results.
     seasonal   5.74    0.25    0.25  1-1142  settled
     severe    28.40    1.00    1.00   1-579  settled
 
-`beds` is the mean of each trial's busiest week, and `margin` is its 95% margin, either way. A
-summary of the run goes to standard error. `--help` lists the options. Try these:
+`beds` is the mean of each trial's busiest week, and `margin` is how far off it may be, either way
+(see "How far to trust a margin"). A summary of the run goes to standard error. `--help` lists the
+options. Try these:
 
     tmp/forecast scenarios.csv --workers 100 --loss 60 --crashes 20   # the same table, later
     tmp/forecast scenarios.csv --trace    # who is given, finishes and inherits each trial
@@ -33,6 +34,29 @@ input, and 3 if the output couldn't be written.
 | `spread` | How many people a case infects while nobody is immune, from 0 to 10 |
 | `admitted_percent` | The chance that a case needs a bed for the week, as a whole percentage |
 | `margin` | The margin that's wanted, in beds, from 0.01 |
+
+## How far to trust a margin
+
+A margin is worked out as a 95% margin, but how often it holds the truth depends on the scenario.
+These counts are for the seeds 1 to 1,000, with the mean and the margin as they're printed.
+
+| Scenario | True mean | Held it, in 1,000 |
+|-|-:|-:|
+| `mild,2000,3,0.9,5,0.25` | 0.63 | 1,000 |
+| `seasonal,2000,2,1.4,5,0.25` | 5.78 | 993 |
+| `village,60,1,1.8,25,0.5` | 2.487 | 991 |
+| `severe,2000,1,2.2,8,1` | 28.02 | 971 |
+| `tiny,20,1,1.5,5,0.1` | 0.319 | 940 |
+| `tiny,20,1,1.5,5,0.01` | 0.319 | 865 |
+
+- **It's often wider than it needs to be,** since it allows for one made-up trial that's a whole
+  surge from the mean. A surge is the beds needed if the whole town fell ill at once.
+- **Where a surge is only a bed or so, it can fall a little short of 95%.**
+- **At a margin of 0.01, it can fall well short.** The mean is rounded to a hundredth, which can
+  move it by half of that margin.
+
+The small towns' true means are worked out from the model's probabilities, and the others are the
+means of a million trials. So 95% isn't guaranteed, and these counts aren't limits.
 
 ## How it works
 
@@ -64,8 +88,9 @@ input, and 3 if the output couldn't be written.
 - That a forecast finishes: each open trial reaches a worker, and is inherited if that one goes
   silent. The tests use generated clusters and hostile histories, and compare with a lone runner.
 - That effort goes to the loosest scenario.
-- That the outbreak follows the model, and that margins hold the truth about 95 times in 100. That
-  was measured for one scenario.
+- That the outbreak follows the model, against a plain version and against exact means.
+- How often a margin holds the truth. slow/margins.sh checks the table above, and the ordinary tests
+  check two of its rows.
 - Reading the scenarios and options, and printing the reports.
 
 That a trial is saved under its own scenario is checked on every call.

@@ -1,4 +1,5 @@
-import ./helpers { beds_of, finished_trial, village }
+import ./exact { true_mean }
+import ./helpers { beds_of, finished_trial, tiny, village }
 
 // The model again, a week at a time and with no way to pause.
 fn plain_beds(model: Model, number: Int) -> Int {
@@ -56,6 +57,14 @@ test "with a spread of 0.5, a case leads to two cases in all, on average" {
   var cases = 0
   for number in 1..=4000 { cases += finished_trial(model, number).steps() }
   expect 7600 <= cases <= 8400
+}
+
+test "many trials average to the mean that the model's probabilities give" {
+  model = each(tiny, village, Model { ..tiny, first_cases: 3, spread: 10, admitted_percent: 60 })
+  results = List.filled_by(20_000, at => F64(beds_of(model, at + 1)))
+  mean = results.sum() / 20_000.0
+  standard_error = results.sum(beds => (beds - mean).powi(2)).sqrt() / 20_000.0
+  expect (mean - true_mean(model)).abs() < 3.0 * standard_error
 }
 
 test "a trial takes at least a step for each bed, so a busy one is never quick" {

@@ -12,6 +12,9 @@ pub const village = Model {
   seed: 1,
 }
 
+// A surge here is a single bed, so the margin's made-up trial adds almost nothing.
+pub const tiny = Model { population: 20, first_cases: 1, spread: 1.5, admitted_percent: 5, seed: 1 }
+
 pub fn finished_trial(model: Model, number: Int) -> Trial {
   var trial = Trial.start(model, number)
   trial.advance(model.population)

@@ -1,4 +1,5 @@
-import ./helpers { beds_of, village, village_scenario }
+import ./exact { true_mean }
+import ./helpers { beds_of, results_alone, tiny, village, village_scenario }
 
 fn tally_of(results: [People]) -> Tally {
   var tally = Tally()
@@ -65,7 +66,7 @@ test "more trials, or a wider margin, make a scenario less loose" {
   expect tally.looseness(village_scenario(1), 60) > tally.looseness(village_scenario(2), 60)
 }
 
-test "settled estimates are within their margin of the truth about 95 times in 100" {
+test "the village's estimates are within the wanted margin of a long run at least 93 times in 100" {
   set_time_limit(120s)
   var long_run = Tally()
   for number in 1..=20_000 { long_run = long_run.plus(beds_of(village, number)) }
@@ -82,4 +83,25 @@ test "settled estimates are within their margin of the truth about 95 times in 1
   }
 
   expect hits >= 186
+}
+
+// For how many of the seeds 1 to 1,000 the printed mean is within the printed margin of the truth.
+fn times_held(model: Model, margin: Margin) -> Int {
+  truth = 100.0 * true_mean(model)
+  var held = 0
+  for seed in 1..=1000 {
+    scenario = Scenario { ..village_scenario(margin, 100_000), model: Model { ..model, seed } }
+    tally = tally_of(results_alone(scenario))
+    if (F64(tally.mean().units) - truth).abs() <= F64(tally.margin(model).units) { held += 1 }
+  }
+
+  held
+}
+
+// README.md gives these counts, and slow/margins.sh checks the rest of its table.
+test "how often a margin holds the truth depends on the scenario" {
+  set_time_limit(120s)
+  expect (true_mean(tiny) - 0.31946).abs() < 1e-5 and (true_mean(village) - 2.48726).abs() < 1e-5
+  expect times_held(tiny, 0.1) == 940
+  expect times_held(village, 0.5) == 991
 }
