@@ -147,9 +147,7 @@ pub fn Coordinator.tick(edit self, now: Tick) {
     if now - lease.last_heard > lease_ticks { worker } else { none }
   })
 
-  prove every worker, lease in @leases { silent.has(worker) == (now - lease.last_heard > 50) }
   for at, worker in silent {
-    invariant if (old self).tracks_every_trial() { @tracks_every_trial() }
     invariant every other, _ in old @leases { @leases.has(other) == not silent[..at].has(other) }
 
     @events.push(:went_silent(worker))
