@@ -72,25 +72,50 @@ means of a million trials. So 95% isn't guaranteed, and these counts aren't limi
 
 ## What's proved
 
+The estimates:
+
 - A trial that's paused, copied and resumed gives the result that it would have given in one go.
 - An estimate's results are those of trials 1 to N, where N is the first point at which the stopping
   rule is met. So two finished runs of a scenario, with the same `--seed` and `--max-trials`, have
   the same results, whatever the workers and the network did.
 - A run that finishes has such an estimate for every scenario that it was given.
-- The mean is that of those results, to the nearest hundredth. An estimate counts as settled only
-  if it has at least 30 trials and its margin is within what was wanted.
-- A trial that was handed out stays open until its result is in or its scenario stops, and its
-  saved progress never goes backward. A scenario that hasn't stopped has a trial open or room for
-  one, and one that has stopped gets no new trials.
+- The mean is that of those results, to the nearest hundredth. The margin is the rule's margin,
+  rounded up to a hundredth, and is never 0.00 unless nobody can need a bed.
+- An estimate counts as settled only if it has at least 30 trials and its margin is within what was
+  wanted. One that ran out of trials has a wider margin than that.
+
+These stop at the numbers. Putting them in the table and the list is only tested.
+
+The coordinator, whatever crashes and whichever messages arrive:
+
+- A trial that was handed out stays open until its result is in or its scenario stops. Until then,
+  it's in some worker's lease or is waiting to be inherited.
+- No result is lost, and no saved progress goes backward. Orders carry each trial as last saved.
+- A check of the leases ends just those that have been silent for more than 50 ticks, and the
+  coordinator's crash ends them all. That the cluster makes those calls is only tested.
+- A worker that reports gets a full batch, unless there's nothing left to give.
+- No new trial is opened while an abandoned one is left waiting. An inherited trial is the
+  lowest-numbered one that's waiting, though a worker that turns up again first gets back its own.
+- A new trial goes to the loosest scenario that has room, and a tie to the earlier one. How loose a
+  scenario is, is only tested.
+- A scenario has room just when it hasn't stopped, and has handed out fewer trials than both
+  `--max-trials` and 2N + 60. One that hasn't stopped always has a trial open or room for one.
 
 ## What's only tested
 
-- That a forecast finishes: each open trial reaches a worker, and is inherited if that one goes
-  silent. The tests use generated clusters and hostile histories, and compare with a lone runner.
-- That effort goes to the loosest scenario.
+- That a forecast finishes: orders reach a worker, which works through them and reports back. The
+  tests use generated clusters and hostile histories, and compare with a lone runner.
+- That a crash wipes a worker, that a node does nothing while it's down, and that crashes and the
+  network's faults come at the rates that were asked for.
+- That no trial is in two leases, that no worker is given more than a batch, and the order in which
+  trials of the same number are inherited.
+- How loose a scenario is, against a textbook's formula that counts the trials that are still out.
 - That the outbreak follows the model, against a plain version and against exact means.
 - How often a margin holds the truth. slow/margins.sh checks the table above, and the ordinary tests
   check two of its rows.
-- Reading the scenarios and options, and printing the reports.
+- Reading the scenarios and options, and printing the reports, the trace and the summary.
 
-That a trial is saved under its own scenario is checked on every call.
+## What's checked on every call
+
+- That a trial is saved under a scenario that has its model.
+- That a scenario's looseness is a number, and not NaN, which the proof about the loosest relies on.
