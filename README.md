@@ -113,9 +113,9 @@ The coordinator, whatever crashes and whichever messages arrive:
 - That the outbreak follows the model, against a plain version and against exact means.
 - How often a margin holds the truth. slow/margins.sh checks the table above, and the ordinary tests
   check two of its rows.
+- That a file of many scenarios takes about as long as its parts would.
 - Reading the scenarios and options, and printing the reports, the trace and the summary.
 
 ## What's checked on every call
 
 - That a trial is saved under a scenario that has its model.
-- That a scenario's looseness is a number, and not NaN, which the proof about the loosest relies on.

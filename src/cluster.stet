@@ -108,7 +108,12 @@ fn Cluster.crash_some(edit self) -> List<Event> {
 fn Cluster.tick(edit self) -> List<Event> {
   @now += 1
   crashes = @crash_some()
-  for message in @network.arrivals(@now) { @deliver(message) }
+  for message in @network.arrivals(@now) {
+    invariant @coordinator.carries_on_from(old @coordinator)
+
+    @deliver(message)
+  }
+
   if @coordinator_power.is_on(@now) { @coordinator.tick(@now) }
   for edit machine in @machines {
     if not machine.power.is_on(@now) { continue }

@@ -11,16 +11,35 @@ pub type Batch = Int where 1 <= it <= 100, "has to be from 1 to 100"
 
 type Lease { last_heard: Tick, trials: List<TrialId> }
 
+// A scenario's place in the queue for new trials. Those that have room sort first, then the looser,
+// and then the earlier.
+data Rank { is_full: Bool, tightness: u64, scenario: Size }
+
+Rank is Ordered
+
+fn rank_of(scenario: Size, board: Board) -> Rank {
+  Rank { is_full: not board.can_issue(), tightness: u64.max_value() - board.looseness(), scenario }
+}
+
 // Each open trial is either in one lease or abandoned. A trial that closes is left where it is, and
 // is dropped when it's next looked at.
 pub type Coordinator {
   batch: Batch,
   pub readonly boards: List<Board>,  // one for each scenario
+  running: SortedMap<Rank, ()>,      // the queue, so no message or tick looks at every board
   leases: Map<WorkerId, Lease> = Map(),
   abandoned: SortedMap<TrialId, ()> = SortedMap(),
   events: List<Event> = [],
 }
-  claim @abandoned.is_valid()
+  claim @abandoned.is_valid() and @running.is_valid()
+
+  // The queue has each scenario that hasn't stopped, at its present rank, and nothing else.
+  claim every at, board in @boards {
+    board.series.has_stopped() or @running.has(rank_of(at, board))
+  }
+  claim every rank: Rank {
+    if @running.has(rank) { is_running_at(@boards, rank) }
+  }
 
   // No trial is forgotten.
   claim every pub method {
@@ -35,6 +54,12 @@ pub type Coordinator {
 
   // Not even a crash loses a result or any saved progress.
   claim every method { @carries_on_from(old self) }
+
+spec fn is_running_at(boards: [Board], rank: Rank) -> Bool {
+  rank.scenario < boards.size
+    and not boards[rank.scenario].series.has_stopped()
+    and rank == rank_of(rank.scenario, boards[rank.scenario])
+}
 
 pub spec fn Coordinator.carries_on_from(self, earlier: Coordinator) -> Bool {
   @boards.size == earlier.boards.size
@@ -76,10 +101,17 @@ spec fn Coordinator.has_work_to_give(self) -> Bool {
 pub fn Coordinator.new(scenarios: [Scenario], batch: Batch) -> Coordinator {
   claim result.is_about(scenarios) and result.tracks_every_trial()
 
-  Coordinator { batch, boards: scenarios.map(scenario => Board(scenario)) }
+  boards = scenarios.map(scenario => Board(scenario))
+  var running = SortedMap<Rank, ()>()
+  for at, board in boards { _ = running.put(rank_of(at, board), ()) }
+  Coordinator { batch, boards, running }
 }
 
-pub fn Coordinator.is_done(self) -> Bool { @boards.all(board => board.series.has_stopped()) }
+pub fn Coordinator.is_done(self) -> Bool {
+  claim result == @boards.all(board => board.series.has_stopped())
+
+  @running.is_empty()
+}
 
 // Returns what has happened since the last call.
 pub fn Coordinator.take_events(edit self) -> List<Event> { replace(edit @events, []) }
@@ -141,6 +173,7 @@ pub fn Coordinator.receive(edit self, now: Tick, status: Status) -> Orders {
 
 // Frees the trials of every worker that has been silent for too long.
 pub fn Coordinator.tick(edit self, now: Tick) {
+  claim identical(@boards, old @boards)
   claim every worker, lease in old @leases { @leases.has(worker) == (now - lease.last_heard <= 50) }
 
   silent = @leases.filter_map((worker, lease) => {
@@ -196,10 +229,13 @@ fn Coordinator.save(edit self, worker: WorkerId, job: Job) {
   edit board = @boards[job.scenario]
   if not board.open.has(job.trial.number) { return }
 
+  _ = @running.remove(rank_of(job.scenario, board))
   board.save(job.trial)
   if job.trial.is_finished() { @events.push(:finished(worker, job)) }
   if board.series.has_stopped() {
     @events.push(:stopped(job.scenario, board.series.results.size))
+  } else {
+    _ = @running.put(rank_of(job.scenario, board), ())
   }
 }
 
@@ -297,7 +333,10 @@ fn Coordinator.issue(edit self, worker: WorkerId) -> Job? {
   }
 
   scenario = try @loosest()
-  job = Job { scenario, trial: @boards[scenario].issue() }
+  edit board = @boards[scenario]
+  _ = @running.remove(rank_of(scenario, board))
+  job = Job { scenario, trial: board.issue() }
+  _ = @running.put(rank_of(scenario, board), ())
   @events.push(:issued(worker, job))
   job
 }
@@ -317,22 +356,6 @@ fn Coordinator.loosest(self) -> Size? {
   claim (result is none) == @boards.all(board => not board.can_issue())
   claim if result is some(at) { is_loosest(@boards, at) }
 
-  var best: Size? = none, highest = 0.0
-  for at, board in @boards {
-    invariant (best is none) == every earlier in 0..at { not @boards[earlier].can_issue() }
-    invariant if best is some(chosen) {
-      chosen < at
-        and is_loosest(@boards[..at], chosen)
-        and identical(highest, @boards[chosen].looseness())
-    }
-
-    if not board.can_issue() { continue }
-    looseness = board.looseness()
-    if best is none or looseness > highest {
-      best = at
-      highest = looseness
-    }
-  }
-
-  best
+  first = (try @running.first()).key
+  if first.is_full { none } else { first.scenario }
 }

@@ -116,11 +116,12 @@ pub proof fn margin_is_never_zero(tally: Tally, model: Model) {
   claim tally.margin(model) > 0
 }
 
-// Any two of these can be compared.
-pub type Looseness = F64 where not it.is_nan()
+// A larger one is looser. It's the bits of a float that's never negative, which sort as the float
+// does, since a float can't be a key.
+pub type Looseness = u64
 
-// How loose the estimate is likely to be after this many trials, as the square of its margin over
-// the margin that's wanted. This only steers effort, so floats will do.
+// How loose the estimate is likely to be after this many trials, going by the square of its margin
+// over the margin that's wanted. This only steers effort, so floats will do.
 pub fn Tally.looseness(self, scenario: Scenario, trials: TrialCount) -> Looseness {
   variance = if @count < 2 {
     F64(scenario.model.surge_beds()).powi(2)
@@ -128,5 +129,6 @@ pub fn Tally.looseness(self, scenario: Scenario, trials: TrialCount) -> Loosenes
     F64(@scatter(scenario.model)) / F64(@count * (@count - 1))
   }
 
-  (F64(z_hundredths) / F64(scenario.margin.units)).powi(2) * variance / F64(max(trials, 1))
+  square = (F64(z_hundredths) / F64(scenario.margin.units)).powi(2) * variance / F64(max(trials, 1))
+  square.bits()
 }

@@ -66,6 +66,15 @@ test "more trials, or a wider margin, make a scenario less loose" {
   expect tally.looseness(village_scenario(1), 60) > tally.looseness(village_scenario(2), 60)
 }
 
+// The bits of a negative float or a NaN are above infinity's, and would pass for the loosest.
+test "a looseness is a finite float that isn't negative" (
+  results: List<People>,
+  scenario: Scenario,
+  trials: TrialCount,
+) {
+  expect tally_of(results).looseness(scenario, trials) < F64.infinity().bits()
+}
+
 test "the village's estimates are within the wanted margin of a long run at least 93 times in 100" {
   set_time_limit(120s)
   var long_run = Tally()

@@ -22,7 +22,7 @@ printf '%s\n' $header city,1000000,1000,10,100,1000000 > city.csv
 "$PROGRAM" city.csv --workers 1 --slowest 1000000 --fastest 1000000 --crashes 0 > calm
 diff calm rough
 
-# Many scenarios, as in a sweep of their parameters. These take a second or two.
+# Many scenarios, as in a sweep of their parameters. These take a few seconds.
 { echo $header; seq 10000 | sed 's/$/,200,1,1.5,10,0.5/'; } > many.csv
 timeout 60 "$PROGRAM" many.csv > table
 test "$(grep -c 'settled$' table)" = 10000
