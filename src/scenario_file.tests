@@ -41,3 +41,9 @@ test "a file needs every column, some scenarios, and a different name for each" 
   expect complaint(header) == "there are no scenarios"
   expect complaint("{header}a,9,1,1,1,1\na,8,1,1,1,1") == "two scenarios are named a"
 }
+
+test "two names that look the same are refused" {
+  (first, second) = each(("north", "north\u{a0}"), ("caf\u{e9}", "cafe\u{301}"))
+  expect complaint("{header}{first},9,1,1,1,1\n{second},8,1,1,1,1")
+    .starts_with("two scenarios are named ")
+}
