@@ -47,3 +47,44 @@ test "two names that look the same are refused" {
   expect complaint("{header}{first},9,1,1,1,1\n{second},8,1,1,1,1")
     .starts_with("two scenarios are named ")
 }
+
+// What a name may be made of, and how each piece looks in the table.
+table Piece      | typed: Str | looks: Str {
+  small          | "e"        | "e"
+  capital        | "E"        | "E"
+  accented       | "\u{e9}"   | "é"
+  combined       | "e\u{301}" | "é"
+  space          | " "        | " "
+  no_break_space | "\u{a0}"   | " "
+  zero_width     | "\u{200b}" | ""
+  direction_mark | "\u{200e}" | ""
+  soft_hyphen    | "\u{ad}"   | ""
+  line_break     | "\n"       | "\u{fffd}"
+  escape         | "\u{1b}"   | "\u{fffd}"
+}
+
+fn row_named(pieces: [Piece]) -> Text {
+  "\"{pieces.map(piece => piece.typed).join("")}\",9,1,1,1,1\n"
+}
+
+fn words_seen(pieces: [Piece]) -> Text {
+  pieces.map(piece => piece.looks).join("").words().list().join(" ")
+}
+
+test "two names are accepted just when a reader can tell them apart" (before: List<Piece>) {
+  first = before + [Piece.small, each(Piece.all), each(Piece.small, Piece.space)]
+  second = before + [Piece.small, each(Piece.all), each(Piece.small, Piece.space)]
+  message = complaint("{header}{row_named(first)}{row_named(second)}")
+  if words_seen(first) == words_seen(second) {
+    expect message.starts_with("two scenarios are named ")
+  } else {
+    expect message == "accepted"
+  }
+}
+
+test "a name that a reader can't see is blank" {
+  name = [each(Piece.all), each(Piece.all)]
+  if words_seen(name).is_empty() {
+    expect complaint("{header}{row_named(name)}").contains("can't be blank")
+  }
+}
