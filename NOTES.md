@@ -44,4 +44,6 @@ SPEC.md is a short brief, so these are decisions that its owner may want to chan
 - Abandoned trials go out before new ones, lowest number first, and then in the order of their rows.
   But a worker that turns up again first gets back those that it reports, if nobody has taken them.
 - With N results counted, a scenario hands out no trial beyond 2N + 60, even if workers are idle.
+- Two names are the same if they differ only in spacing, invisible characters, which control
+  character they hold, or how an accent was typed. Case counts.
 - `--list` puts a ' before a name that a spreadsheet could run as a formula.

@@ -28,7 +28,7 @@ input, and 3 if the output couldn't be written.
 
 | Column | Meaning |
 |-|-|
-| `name` | A different one for each row |
+| `name` | One for each row, and no two may look the same |
 | `population` | The town's size, up to 1,000,000 |
 | `first_cases` | How many are ill in the first week |
 | `spread` | How many people a case infects while nobody is immune, from 0 to 10 |

@@ -1,9 +1,20 @@
 // Reads a forecast's scenarios from CSV.
 import csv
+import unicode
 import ./clinic { Model, People, Percent, Spread }
 import ./stopping { Margin, MaxTrials, Scenario }
 
-type Name = Text where not it.is_blank(), "can't be blank"
+// What a reader sees of a name in the table of estimates, where nothing else tells two rows apart.
+fn appearance(name: Str) -> Text {
+  var visible = ""
+  for char in unicode.format_table([[name]], []).chars {
+    if not unicode.is_default_ignorable(char) { visible.push_char(char) }
+  }
+
+  unicode.words(unicode.nfc(visible)).join(" ")
+}
+
+type Name = Text where not it.is_blank() and not appearance(it).is_empty(), "can't be blank"
 
 data Row {
   name: Name,
@@ -36,7 +47,7 @@ pub fn parse(bytes: [u8], seed: Int, max_trials: MaxTrials) -> List<Scenario> {
 
   var names = Set<Text>()
   for row in rows {
-    if not names.add(row.name) { fail Problem.repeated_name(row.name) }
+    if not names.add(appearance(row.name)) { fail Problem.repeated_name(row.name) }
   }
 
   rows.map(row => row.scenario(seed, max_trials))
