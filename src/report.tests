@@ -42,3 +42,10 @@ test "each line of the trace names its own worker, scenario and trial" {
     "the coordinator crashes, and is down until 90",
   ]
 }
+
+test "a name can't break a line of the trace, or change the terminal's colors" {
+  scenarios = [named("north\nward\u{1b}[8m")]
+  job = Job { scenario: 0, trial: trial_after(25, 7) }
+  event: Event = each(:issued(3, job), :inherited(3, job), :finished(3, job), :stopped(0, 40))
+  expect describe(event, scenarios).contains("north\u{fffd}ward\u{fffd}[8m ")
+}
