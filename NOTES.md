@@ -46,4 +46,5 @@ SPEC.md is a short brief, so these are decisions that its owner may want to chan
 - With N results counted, a scenario hands out no trial beyond 2N + 60, even if workers are idle.
 - Two names are the same if they differ only in spacing, invisible characters, which control
   character they hold, or how an accent was typed. Case counts.
-- `--list` puts a ' before a name that a spreadsheet could run as a formula.
+- A control character in a name, such as a line break, shows as � in the table and the trace.
+  `--list` keeps it, and puts a ' before a name that a spreadsheet could run as a formula.

@@ -1,5 +1,6 @@
 // What the command prints.
 import csv
+import printf
 import unicode
 import ./cluster { Cluster }
 import ./events { Event }
@@ -65,8 +66,9 @@ fn trial_name(job: Job, scenarios: [Scenario]) -> Text {
   "{scenarios[job.scenario].name} #{job.trial.number}"
 }
 
+// One line of the trace, even if a name holds a line break.
 pub fn describe(event: Event, scenarios: [Scenario]) -> Text {
-  match event {
+  line = match event {
     :issued(worker, job) => "worker {worker} is given {trial_name(job, scenarios)}"
     :inherited(worker, job) =>
       "worker {worker} inherits {trial_name(job, scenarios)} at case {job.trial.steps()}"
@@ -77,4 +79,6 @@ pub fn describe(event: Event, scenarios: [Scenario]) -> Text {
     :worker_crashed(worker, back_at) => "worker {worker} crashes, and is down until {back_at}"
     :coordinator_crashed(back_at) => "the coordinator crashes, and is down until {back_at}"
   }
+
+  printf.replace_control_chars(line)
 }
