@@ -90,7 +90,8 @@ The coordinator, whatever crashes and whichever messages arrive:
 
 - A trial that was handed out stays open until its result is in or its scenario stops. Until then,
   it's in some worker's lease or is waiting to be inherited.
-- No result is lost, and no saved progress goes backward. Orders carry each trial as last saved.
+- What a worker reports of an open trial is saved. No result is lost after that, and no saved
+  progress goes backward. Orders carry each trial as last saved.
 - A check of the leases ends just those that have been silent for more than 50 ticks, and the
   coordinator's crash ends them all. That the cluster makes those calls is only tested.
 - A worker that reports gets a full batch, unless there's nothing left to give.

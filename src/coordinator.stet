@@ -90,6 +90,16 @@ spec fn is_as_saved(boards: [Board], job: Job) -> Bool {
   is_open(boards, job.id()) and identical(job.trial, boards[job.scenario].open[job.trial.number])
 }
 
+// The trial has closed, or it's unfinished and is saved at least this far along.
+spec fn has_saved(boards: [Board], job: Job) -> Bool {
+  if is_open(boards, job.id()) {
+    not job.trial.is_finished()
+      and boards[job.scenario].open[job.trial.number].steps() >= job.trial.steps()
+  } else {
+    true
+  }
+}
+
 spec fn Coordinator.has_waiting_trial(self) -> Bool {
   any id: TrialId { @abandoned.has(id) and is_open(@boards, id) }
 }
@@ -123,6 +133,11 @@ pub fn Coordinator.receive(edit self, now: Tick, status: Status) -> Orders {
   claim @leases[status.worker].trials == result.jobs.map(job => job.id())
   claim every other: WorkerId {
     other == status.worker or @leases.get(other) == (old @leases).get(other)
+  }
+
+  // Every result and all progress that it reports is kept, if the trial was still open.
+  claim every job in status.jobs {
+    if is_open(old @boards, job.id()) { has_saved(@boards, job) }
   }
 
   // A trial is sent as it was last saved, so whoever inherits it gets its progress too.
@@ -220,6 +235,7 @@ fn Coordinator.release(edit self, worker: WorkerId) {
 }
 
 fn Coordinator.save(edit self, worker: WorkerId, job: Job) {
+  claim has_saved(@boards, job)
   claim identical(@leases, old @leases) and identical(@abandoned, old @abandoned)
   claim every at, board in @boards { board.issued == (old @boards)[at].issued }
   claim every id: TrialId {
