@@ -53,7 +53,9 @@ These counts are for the seeds 1 to 1,000, with the mean and the margin as they'
   surge from the mean. A surge is the beds needed if the whole town fell ill at once.
 - **Where a surge is only a bed or so, it can fall a little short of 95%.**
 - **At a margin of 0.01, it can fall well short.** The mean is rounded to a hundredth, which can
-  move it by half of that margin.
+  move it by half of that margin. At 0.02, it can still fall a little short.
+- **Where a surge is only a bed or so, the mean also leans low,** because a run of quiet trials
+  stops sooner. `tiny` with a margin of 0.1 is about 2% low on average.
 
 The small towns' true means are worked out from the model's probabilities, and the others are the
 means of a million trials. So 95% isn't guaranteed, and these counts aren't limits.
@@ -96,7 +98,8 @@ The coordinator, whatever crashes and whichever messages arrive:
   coordinator's crash ends them all. That the cluster makes those calls is only tested.
 - A worker that reports gets a full batch, unless there's nothing left to give.
 - No new trial is opened while an abandoned one is left waiting. An inherited trial is the
-  lowest-numbered one that's waiting, though a worker that turns up again first gets back its own.
+  lowest-numbered one that's waiting. A worker that turns up again first gets back its own, which is
+  only tested.
 - A new trial goes to the loosest scenario that has room, and a tie to the earlier one. How loose a
   scenario is, is only tested.
 - A scenario has room just when it hasn't stopped, and has handed out fewer trials than both
