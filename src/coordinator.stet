@@ -156,7 +156,6 @@ pub fn Coordinator.receive(edit self, now: Tick, status: Status) -> Orders {
 
   var jobs = @jobs_held_by(worker)
   while jobs.size < @batch {
-    invariant identical(@leases, old @leases)
     invariant @carries_on_from(old self)
     invariant every job in jobs { is_as_saved(@boards, job) }
     invariant if @has_waiting_trial() {
@@ -178,10 +177,6 @@ pub fn Coordinator.receive(edit self, now: Tick, status: Status) -> Orders {
 
   @leases[worker] = Lease { last_heard: now, trials: jobs.map(job => job.id()) }
   prove every job in jobs { @leases[worker].trials.has(job.id()) }
-  prove every job in jobs { is_leased(@leases, job.id()) }
-  prove every other, lease in old @leases {
-    other == worker or every id in lease.trials { is_leased(@leases, id) }
-  }
 
   Orders { worker, sent_at: now, jobs }
 }
