@@ -1,5 +1,6 @@
 // What the tests of several modules share.
 import ./clinic { Model, People, Trial }
+import ./cover { Range }
 import ./protocol { Job }
 import ./stopping { Margin, MaxTrials, Scenario, Tally }
 
@@ -27,6 +28,19 @@ pub fn beds_of(model: Model, number: Int) -> People {
 
 pub fn village_scenario(margin: Margin, max_trials: MaxTrials = 1000) -> Scenario {
   Scenario { name: "village", model: village, margin, max_trials }
+}
+
+// What a planner would get by sorting the list by hand. It shares no code with src/cover.stet.
+pub fn range_by_hand(results: [People], percent: Int) -> Range {
+  n = results.size
+  var k = 0, d = 0
+  while 100 * k < n * percent { k += 1 }
+  while (100 * d).pow(2) < 9 * n * percent * (100 - percent) { d += 1 }
+
+  // Only below 30 trials can the lower end fall before the first result.
+  in_order = results.sorted()
+  low = if k - d >= 1 { in_order[k - d - 1] } else { 0 }
+  Range { low, enough: in_order[k - 1], high: in_order.get(k + d - 1) }
 }
 
 // What one person would get by running trials 1, 2, 3 and so on until the rule says to stop.

@@ -1,0 +1,56 @@
+// How many beds are enough in a given share of the trials, and how sure that figure is.
+import ./clinic { People }
+
+// The range is this wide, and not a 95% one, because it's looked at after every trial.
+const standard_errors = 3
+
+pub type CoverPercent = Int where 50 <= it <= 99, "has to be from 50 to 99"
+
+// The beds that are enough, between the ends of their range. `high` is none while there are too
+// few trials to give it an upper end.
+pub data Range { low: People, enough: People, high: People? }
+
+// How far its further end is from enough, or none if it has no upper end.
+pub fn Range.reach(self) -> Int? { max(@enough - @low, (try @high) - @enough) }
+
+pub fn Range.is_tight(self, margin: People) -> Bool { @reach() is some(beds) and beds <= margin }
+
+// How many places the range runs either way, among the sorted results.
+fn places_either_way(trials: Size, percent: CoverPercent) -> Int {
+  square = standard_errors * standard_errors * trials * percent * (100 - percent)
+  root = square.isqrt()
+  (if root * root < square { root + 1 } else { root }).ceil_div(100)
+}
+
+// How often each number of beds would have been too few. This stands in for the sorted results,
+// which would take longer to keep in order the more there were. Adding a result costs a little for
+// each of its beds, and its trial has already spent far more on each.
+pub type Shortfalls {
+  trials: Size = 0,
+  by_beds: List<u32> = [],  // stops at the largest result, which was never too few
+}
+
+pub fn Shortfalls.new() -> Shortfalls { Shortfalls {} }
+
+pub fn Shortfalls.add(edit self, beds: People) {
+  @by_beds.grow_to(beds, 0)
+  for fewer in 0..beds { @by_beds[fewer] += 1 }
+  @trials += 1
+}
+
+// The fewest beds that sufficed in at least this many trials.
+fn Shortfalls.fewest_for(self, trials: Int) -> People {
+  require trials <= @trials
+
+  @by_beds.partition_point(short => @trials - short < trials)
+}
+
+pub fn Shortfalls.range(self, percent: CoverPercent) -> Range {
+  rank = (@trials * percent).ceil_div(100)
+  places = places_either_way(@trials, percent)
+  Range {
+    low: @fewest_for(rank - places),
+    enough: @fewest_for(rank),
+    high: if rank + places <= @trials { @fewest_for(rank + places) } else { none },
+  }
+}
