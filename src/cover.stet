@@ -6,6 +6,9 @@ const standard_errors = 3
 
 pub type CoverPercent = Int where 50 <= it <= 99, "has to be from 50 to 99"
 
+// The share of trials that the beds should cover, and how far the range may be from those beds.
+pub data Cover { percent: CoverPercent, margin: People }
+
 // The beds that are enough, between the ends of their range. `high` is none while there are too
 // few trials to give it an upper end.
 pub data Range { low: People, enough: People, high: People? }
@@ -14,6 +17,47 @@ pub data Range { low: People, enough: People, high: People? }
 pub fn Range.reach(self) -> Int? { max(@enough - @low, (try @high) - @enough) }
 
 pub fn Range.is_tight(self, margin: People) -> Bool { @reach() is some(beds) and beds <= margin }
+
+// In how many of the trials this many beds sufficed.
+pub spec fn times_sufficed(results: [People], beds: Int) -> Int {
+  results.count(needed => needed <= beds)
+}
+
+// The result at this place in sorted order, counting from 1.
+pub spec fn result_at(results: [People], place: Int) -> Int { fewest_from(0, results, place) }
+
+spec fn fewest_from(from: Int, results: [People], place: Int) -> Int {
+  decreases clinic.max_population - from
+
+  if from >= clinic.max_population or times_sufficed(results, from) >= place {
+    from
+  } else {
+    fewest_from(from + 1, results, place)
+  }
+}
+
+// K, the place of the result that's enough.
+pub spec fn place_of_enough(trials: Int, percent: Int) -> Int { (trials * percent + 99) / 100 }
+
+// D, the fewest places that make three standard errors.
+pub spec fn three_errors(trials: Int, percent: Int) -> Int {
+  root_from(0, 9 * trials * percent * (100 - percent))
+}
+
+spec fn root_from(from: Int, square: Int) -> Int {
+  decreases square - from
+
+  if (100 * from) * (100 * from) >= square { from } else { root_from(from + 1, square) }
+}
+
+// The range of these results has an upper end, and neither end is too far from enough.
+pub spec fn is_met(wanted: Cover, results: [People]) -> Bool {
+  k = place_of_enough(results.size, wanted.percent)
+  d = three_errors(results.size, wanted.percent)
+  k + d <= results.size
+    and result_at(results, k) - result_at(results, k - d) <= wanted.margin
+    and result_at(results, k + d) - result_at(results, k) <= wanted.margin
+}
 
 // How many places the range runs either way, among the sorted results.
 fn places_either_way(trials: Size, percent: CoverPercent) -> Int {

@@ -1,6 +1,6 @@
 // What the tests of several modules share.
 import ./clinic { Model, People, Trial }
-import ./cover { Range }
+import ./cover { Cover, CoverPercent, Range }
 import ./protocol { Job }
 import ./stopping { Margin, MaxTrials, Scenario, Tally }
 
@@ -30,6 +30,10 @@ pub fn village_scenario(margin: Margin, max_trials: MaxTrials = 1000) -> Scenari
   Scenario { name: "village", model: village, margin, max_trials }
 }
 
+pub fn with_cover(scenario: Scenario, percent: CoverPercent, margin: People) -> Scenario {
+  Scenario { ..scenario, cover: Cover { percent, margin } }
+}
+
 // What a planner would get by sorting the list by hand. It shares no code with src/cover.stet.
 pub fn range_by_hand(results: [People], percent: Int) -> Range {
   n = results.size
@@ -43,10 +47,18 @@ pub fn range_by_hand(results: [People], percent: Int) -> Range {
   Range { low, enough: in_order[k - 1], high: in_order.get(k + d - 1) }
 }
 
+fn is_covered_by_hand(scenario: Scenario, results: [People]) -> Bool {
+  wanted = scenario.cover else return true
+  Range { low, enough, high: some(high) } = range_by_hand(results, wanted.percent) else return false
+  enough - low <= wanted.margin and high - enough <= wanted.margin
+}
+
 // What one person would get by running trials 1, 2, 3 and so on until the rule says to stop.
 pub fn results_alone(scenario: Scenario) -> List<People> {
+  mean_only = Scenario { ..scenario, cover: none }
   var results = List<People>(), tally = Tally()
-  while tally.verdict(scenario) is none {
+  while results.size < scenario.max_trials {
+    if tally.verdict(mean_only) == :settled and is_covered_by_hand(scenario, results) { break }
     beds = beds_of(scenario.model, results.size + 1)
     results.push(beds)
     tally = tally.plus(beds)

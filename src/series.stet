@@ -1,20 +1,28 @@
 // One scenario's results. They may arrive in any order and any number of times, but they count
 // strictly by trial number, and the stopping rule is asked after each one.
 import ./clinic { People, Trial, true_beds }
+import ./cover { Range, Shortfalls }
 import ./stopping { Scenario, Tally, Verdict, is_precise }
 
 pub spec fn sum_of_squares(results: [People]) -> Int { results.sum(beds => beds * beds) }
 
+// All that the scenario asks for is tight, in these same results.
+pub spec fn is_settled(scenario: Scenario, results: [People]) -> Bool {
+  is_precise(scenario, results.size, results.sum(), sum_of_squares(results))
+    and if scenario.cover is some(wanted) { cover.is_met(wanted, results) } else { true }
+}
+
 pub spec fn is_enough(scenario: Scenario, results: [People]) -> Bool {
-  results.size >= scenario.max_trials
-    or is_precise(scenario, results.size, results.sum(), sum_of_squares(results))
+  results.size >= scenario.max_trials or is_settled(scenario, results)
 }
 
 pub type Series {
   pub readonly scenario: Scenario,
   pub readonly results: List<People> = [],  // of trials 1, 2, 3 and so on
   pub readonly tally: Tally = Tally(),
-  early: Map<Int, People> = Map(),  // by trial number, waiting for an earlier trial
+  pub readonly range: Range? = none,      // of the results, if there are any and cover is wanted
+  shortfalls: Shortfalls = Shortfalls(),  // likewise
+  early: Map<Int, People> = Map(),        // by trial number, waiting for an earlier trial
 }
   // The results are those of an unbroken run of trials, from the first.
   claim every at, beds in @results { beds == true_beds(@scenario.model, at + 1) }
@@ -39,10 +47,9 @@ pub fn Series.new(scenario: Scenario) -> Series {
 // Returns none while more trials are needed.
 pub fn Series.verdict(self) -> Verdict? {
   claim (result is not none) == is_enough(@scenario, @results)
-  claim (result == :settled)
-    == is_precise(@scenario, @results.size, @results.sum(), sum_of_squares(@results))
+  claim (result == :settled) == is_settled(@scenario, @results)
 
-  @tally.verdict(@scenario)
+  @tally.verdict(@scenario, @range)
 }
 
 pub fn Series.has_stopped(self) -> Bool { @verdict() is not none }
@@ -63,7 +70,7 @@ pub fn Series.record(edit self, trial: Trial) {
 
   if not @needs(trial.number) { return }
   @early[trial.number] = trial.beds() else panic("the trial is finished")
-  while @tally.verdict(@scenario) is none {
+  while @tally.verdict(@scenario, @range) is none {
     invariant every number: Int {
       (number > @results.size and not @early.has(number))
         == ((old self).needs(number) and number != trial.number)
@@ -72,6 +79,10 @@ pub fn Series.record(edit self, trial: Trial) {
     beds = @early.swap_remove(@results.size + 1) else break
     @results.push(beds)
     @tally = @tally.plus(beds)
+    if @scenario.cover is some(wanted) {
+      @shortfalls.add(beds)
+      @range = @shortfalls.range(wanted.percent)
+    }
   }
 }
 
@@ -79,4 +90,5 @@ pub fn Series.record(edit self, trial: Trial) {
 pub proof fn arrival_order_is_ignored(a: Series, b: Series) {
   require a.scenario == b.scenario, a.has_stopped(), b.has_stopped()
   claim a.results == b.results and a.tally == b.tally and a.verdict() == b.verdict()
+  claim a.range == b.range
 }

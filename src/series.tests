@@ -1,4 +1,6 @@
-import ./helpers { beds_of, finished_trial, results_alone, village, village_scenario }
+import ./helpers {
+  beds_of, finished_trial, range_by_hand, results_alone, village, village_scenario, with_cover,
+}
 
 fn Series.finish(edit self, number: Int) { @record(finished_trial(village, number)) }
 
@@ -36,4 +38,29 @@ test "quick trials don't crowd out slow ones, as they would in a plain average" 
   }
 
   expect quickest.mean() * 2 < series.tally.mean()
+}
+
+test "with cover, it stops where sorting by hand would, whatever the order" (
+  first_to_arrive: List<u8>,
+  percent: cover.CoverPercent,
+) {
+  scenario = with_cover(village_scenario(each(0.5, 5), max_trials: 150), percent, each(0, 1, 2))
+  var series = Series(scenario)
+  for number in first_to_arrive { series.finish(number) }
+  for number in reverse 1..151 { series.finish(number) }
+  expect series.has_stopped()
+  expect series.results == results_alone(scenario)
+  expect series.range == range_by_hand(series.results, percent)
+}
+
+fn trials_to_stop(scenario: Scenario) -> Int {
+  var series = Series(scenario)
+  while not series.has_stopped() { series.finish(series.results.size + 1) }
+  series.results.size
+}
+
+test "a range that was tight earlier doesn't count once the mean is" {
+  expect trials_to_stop(with_cover(village_scenario(100), 75, 1)) == 44
+  expect trials_to_stop(village_scenario(0.65)) == 61
+  expect trials_to_stop(with_cover(village_scenario(0.65), 75, 1)) == 63
 }

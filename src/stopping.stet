@@ -1,6 +1,7 @@
 // When a scenario has had enough trials. The rule sees only the results, and uses whole numbers so
 // that no rounding can move the stopping point.
 import ./clinic { Hundredths, Model, People }
+import ./cover { Cover, Range }
 
 // With fewer trials than this, a 95% margin means little.
 pub const min_trials = 30
@@ -16,7 +17,13 @@ pub type MaxTrials = Int where min_trials <= it <= trial_limit, "has to be from 
 pub type Margin = Hundredths where 0.01 <= it <= 1_000_000, "has to be from 0.01 to 1,000,000"
 
 // What to estimate, and how closely.
-pub data Scenario { name: Text, model: Model, margin: Margin, max_trials: MaxTrials }
+pub data Scenario {
+  name: Text,
+  model: Model,
+  margin: Margin,
+  cover: Cover? = none,
+  max_trials: MaxTrials,
+}
 
 // Why a scenario stopped.
 pub type Verdict = settled | out_of_trials
@@ -66,14 +73,29 @@ pub spec fn is_precise(scenario: Scenario, count: Int, total: Int, squares: Int)
   count >= 30 and is_within(scenario.model, scenario.margin.units, count, total, squares)
 }
 
-// Returns none if the scenario needs more trials.
-pub fn Tally.verdict(self, scenario: Scenario) -> Verdict? {
-  claim (result == :settled) == is_precise(scenario, @count, @total, @squares)
+// The scenario doesn't ask for cover, or this range is as tight as it asks.
+pub spec fn is_covered(scenario: Scenario, range: Range?) -> Bool {
+  wanted = scenario.cover else return true
+  range is some(Range { low, enough, high: some(high) })
+    and enough - low <= wanted.margin
+    and high - enough <= wanted.margin
+}
+
+fn Tally.is_tight(self, model: Model, wanted: Margin) -> Bool {
+  margin = i128(wanted.units)
+  z_hundredths * z_hundredths * @scatter(model) <= margin * margin * @divisor()
+}
+
+// Returns none if the scenario needs more trials. `range` is that of the same trials, if the
+// scenario asks for cover and has any.
+pub fn Tally.verdict(self, scenario: Scenario, range: Range? = none) -> Verdict? {
+  claim (result == :settled)
+    == (is_precise(scenario, @count, @total, @squares) and is_covered(scenario, range))
   claim (result is none) == (result != :settled and @count < scenario.max_trials)
 
-  margin = i128(scenario.margin.units)
-  is_tight = z_hundredths * z_hundredths * @scatter(scenario.model) <= margin * margin * @divisor()
-  if @count >= min_trials and is_tight { return :settled }
+  waits_for_mean = not @is_tight(scenario.model, scenario.margin)
+  waits_for_range = scenario.cover is some(wanted) and range?.is_tight(wanted.margin) != true
+  if @count >= min_trials and not waits_for_mean and not waits_for_range { return :settled }
   if @count >= scenario.max_trials { :out_of_trials } else { none }
 }
 
@@ -99,15 +121,16 @@ pub fn Tally.margin(self, model: Model) -> Hundredths {
 }
 
 // Nobody is told that an estimate has settled, and shown a margin wider than they asked for.
-pub proof fn settled_is_tight(tally: Tally, scenario: Scenario) {
-  require tally.verdict(scenario) == :settled
+pub proof fn settled_is_tight(tally: Tally, scenario: Scenario, range: Range?) {
+  require tally.verdict(scenario, range) == :settled
   claim tally.margin(scenario.model) <= scenario.margin
+  claim is_covered(scenario, range)
 }
 
-// An estimate that ran out of trials is shown a margin that's wider than was asked for.
-pub proof fn out_of_trials_is_loose(tally: Tally, scenario: Scenario) {
-  require tally.verdict(scenario) == :out_of_trials
-  claim tally.margin(scenario.model) > scenario.margin
+// An estimate that ran out of trials is shown a margin or a range that's wider than was asked for.
+pub proof fn out_of_trials_is_loose(tally: Tally, scenario: Scenario, range: Range?) {
+  require tally.verdict(scenario, range) == :out_of_trials
+  claim tally.margin(scenario.model) > scenario.margin or not is_covered(scenario, range)
 }
 
 // Results that are all alike don't pass for certainty, unless nobody can need a bed.

@@ -1,5 +1,5 @@
 import ./exact { true_mean }
-import ./helpers { beds_of, results_alone, tiny, village, village_scenario }
+import ./helpers { beds_of, results_alone, tiny, village, village_scenario, with_cover }
 
 fn tally_of(results: [People]) -> Tally {
   var tally = Tally()
@@ -43,6 +43,19 @@ test "the last trial allowed stops a scenario, and may still settle it" {
   expect repeated(0, 39).verdict(village_scenario(0.1, 40)) is none
   expect repeated(0, 40).verdict(village_scenario(0.1, 40)) == :out_of_trials
   expect repeated(0, 295).verdict(village_scenario(0.1, 295)) == :settled
+}
+
+test "with cover, the mean and the range both have to be tight, from the 30th trial on" {
+  scenario = with_cover(village_scenario(0.1, 400), 75, 1)
+  tight = Range { low: 3, enough: 4, high: 5 }
+  expect repeated(4, 295).verdict(scenario, tight) == :settled
+  expect repeated(4, 400).verdict(scenario, tight) == :settled
+  expect repeated(4, 294).verdict(scenario, tight) is none
+  expect repeated(4, 29).verdict(Scenario { ..scenario, margin: 1000 }, tight) is none
+
+  wide = each(Range { ..tight, low: 2 }, Range { ..tight, high: 6 }, Range { ..tight, high: none })
+  expect repeated(4, 295).verdict(scenario, wide) is none
+  expect repeated(4, 400).verdict(scenario, wide) == :out_of_trials
 }
 
 test "the mean is rounded to the nearest hundredth" {
