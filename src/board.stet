@@ -62,7 +62,9 @@ pub fn Board.can_issue(self) -> Bool {
 }
 
 // Trials that are still out count too, or every idle worker would rush to the same scenario.
-pub fn Board.looseness(self) -> Looseness { @series.tally.looseness(@series.scenario, @issued) }
+pub fn Board.looseness(self) -> Looseness {
+  @series.tally.looseness(@series.scenario, @issued, @series.range)
+}
 
 // Opens the next trial in number order.
 pub fn Board.issue(edit self) -> Trial {

@@ -1,6 +1,8 @@
 import ./clinic { Hundredths, Model, People, Percent, Spread }
+import ./cover { Cover, CoverPercent }
 import ./helpers {
-  finished_trial, progress, results_alone, stricken, trial_after, village, village_scenario,
+  finished_trial, progress, range_by_hand, results_alone, stricken, trial_after, village,
+  village_scenario, with_cover,
 }
 import ./worker { Worker }
 
@@ -139,6 +141,14 @@ test "effort goes to the scenario whose results vary more" {
   expect effort([calm, varied], 5000) is [few, many] and 4 * few < many
 }
 
+test "a scenario whose mean is tight still competes while its range is wide" {
+  // The rival needs over 300 trials, but after 150 it's less loose than a range that's a bed out.
+  rival = village_scenario(0.2, 5000)
+  easy_mean = village_scenario(100, 5000)
+  expect effort([rival, easy_mean], 300) == [300, 0]
+  expect effort([rival, with_cover(easy_mean, 80, 0)], 300) is [_, many] and many >= 150
+}
+
 test "a scenario that has stopped gets no more trials" {
   expect effort([village_scenario(0.01, max_trials: 30), village_scenario(0.1)], 200) == [30, 170]
 }
@@ -158,9 +168,13 @@ test "a tie goes to the earlier scenario, and trials that are still out make one
   expect first_batch([same, village_scenario(0.5)], 12) == [1, 1, 1, 1, 0, 0, 1, 1, 1, 1, 0, 1]
 }
 
+fn surge_of(model: Model) -> F64 {
+  (F64(model.population * model.admitted_percent) / 100.0).ceil()
+}
+
 // The margin that a textbook would expect from this many trials, over the one that's wanted.
-fn expected_looseness(scenario: Scenario, results: [People], trials: Int) -> F64 {
-  surge = (F64(scenario.model.population * scenario.model.admitted_percent) / 100.0).ceil()
+fn mean_looseness(scenario: Scenario, results: [People], trials: Int) -> F64 {
+  surge = surge_of(scenario.model)
   var variance = surge * surge
   if results.size >= 2 {
     mean = F64(results.sum()) / F64(results.size)
@@ -171,8 +185,34 @@ fn expected_looseness(scenario: Scenario, results: [People], trials: Int) -> F64
   1.96 * (variance / F64(max(trials, 1))).sqrt() / (F64(scenario.margin.units) / 100.0)
 }
 
+// The measure that NOTES.md gives for a range.
+fn range_looseness(scenario: Scenario, results: [People], trials: Int) -> F64 {
+  wanted = scenario.cover else return 0.0
+  var distance = max(surge_of(scenario.model), F64(wanted.margin + 1))
+  if not results.is_empty() {
+    range = range_by_hand(results, wanted.percent)
+    if range.high is some(high) {
+      distance = F64(max(range.enough - range.low, high - range.enough))
+    }
+  }
+
+  shrinking = (F64(max(results.size, 1)) / F64(max(trials, 1))).sqrt()
+  (distance + 1.0) / F64(wanted.margin + 1) * shrinking
+}
+
+fn expected_looseness(scenario: Scenario, results: [People], trials: Int) -> F64 {
+  max(mean_looseness(scenario, results, trials), range_looseness(scenario, results, trials))
+}
+
 type MarginUnits = Int where 1 <= it <= 300
-data Town { spread: Spread, admitted_percent: Percent, margin: MarginUnits }
+type FewBeds = Int where 0 <= it <= 5
+
+data Town {
+  spread: Spread,
+  admitted_percent: Percent,
+  margin: MarginUnits,
+  cover: (CoverPercent, FewBeds)?,
+}
 
 test "each new trial goes to the loosest scenario that has room, however the results come in" (
   towns: [Town; 3],
@@ -181,6 +221,7 @@ test "each new trial goes to the loosest scenario that has room, however the res
   scenarios = towns.map(town => Scenario {
     ..village_scenario(Hundredths.units(town.margin), max_trials: 80),
     model: Model { ..village, spread: town.spread, admitted_percent: town.admitted_percent },
+    cover: town.cover.map(((percent, margin)) => Cover { percent, margin }),
   })
 
   // A new worker asks each time, and may bring the result of any trial that's out.

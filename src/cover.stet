@@ -12,6 +12,7 @@ pub data Cover { percent: CoverPercent, margin: People }
 // The beds that are enough, between the ends of their range. `high` is none while there are too
 // few trials to give it an upper end.
 pub data Range { low: People, enough: People, high: People? }
+  where low <= enough <= (high else enough)
 
 // How far its further end is from enough, or none if it has no upper end.
 pub fn Range.reach(self) -> Int? { max(@enough - @low, (try @high) - @enough) }

@@ -143,15 +143,34 @@ pub proof fn margin_is_never_zero(tally: Tally, model: Model) {
 // does, since a float can't be a key.
 pub type Looseness = u64
 
-// How loose the estimate is likely to be after this many trials, going by the square of its margin
-// over the margin that's wanted. This only steers effort, so floats will do.
-pub fn Tally.looseness(self, scenario: Scenario, trials: TrialCount) -> Looseness {
+// How loose the estimate is likely to be after this many trials, going by the looser of its mean
+// and its range. This only steers effort, so floats will do.
+pub fn Tally.looseness(
+  self,
+  scenario: Scenario,
+  trials: TrialCount,
+  range: Range? = none,
+) -> Looseness {
+  for_mean = @trials_for_mean(scenario.model, scenario.margin)
+  for_range = scenario.cover.map(wanted => @trials_for_range(scenario.model, wanted, range))
+  (max(for_mean, for_range else 0.0) / F64(max(trials, 1))).bits()
+}
+
+// About how many trials it will take, in all, for the mean to be tight.
+fn Tally.trials_for_mean(self, model: Model, wanted: Margin) -> F64 {
   variance = if @count < 2 {
-    F64(scenario.model.surge_beds()).powi(2)
+    F64(model.surge_beds()).powi(2)
   } else {
-    F64(@scatter(scenario.model)) / F64(@count * (@count - 1))
+    F64(@scatter(model)) / F64(@count * (@count - 1))
   }
 
-  square = (F64(z_hundredths) / F64(scenario.margin.units)).powi(2) * variance / F64(max(trials, 1))
-  square.bits()
+  (F64(z_hundredths) / F64(wanted.units)).powi(2) * variance
+}
+
+// The same for the range, which also shrinks with the square root of the trials. One that has no
+// upper end is taken to reach a whole surge, and too far in any case. Each side of the ratio gets
+// another bed, since the margin may be 0.
+fn Tally.trials_for_range(self, model: Model, wanted: Cover, range: Range?) -> F64 {
+  reach = range?.reach() else max(model.surge_beds(), wanted.margin + 1)
+  (F64(reach + 1) / F64(wanted.margin + 1)).powi(2) * F64(max(@count, 1))
 }

@@ -79,13 +79,23 @@ test "more trials, or a wider margin, make a scenario less loose" {
   expect tally.looseness(village_scenario(1), 60) > tally.looseness(village_scenario(2), 60)
 }
 
+test "with no trials out, a range is looser than 1 just when it isn't tight" (
+  range: Range,
+  wanted: Cover,
+) {
+  scenario = Scenario { ..village_scenario(1_000_000), cover: wanted }
+  looseness = F64.from_bits(repeated(3, 50).looseness(scenario, 50, range))
+  expect (looseness > 1.0) == not range.is_tight(wanted.margin)
+}
+
 // The bits of a negative float or a NaN are above infinity's, and would pass for the loosest.
 test "a looseness is a finite float that isn't negative" (
   results: List<People>,
   scenario: Scenario,
   trials: TrialCount,
+  range: Range?,
 ) {
-  expect tally_of(results).looseness(scenario, trials) < F64.infinity().bits()
+  expect tally_of(results).looseness(scenario, trials, range) < F64.infinity().bits()
 }
 
 test "the village's estimates are within the wanted margin of a long run at least 93 times in 100" {
