@@ -1,5 +1,8 @@
 import ./clinic { Model, People }
-import ./helpers { progress, results_alone, stricken, village, village_scenario }
+import ./helpers {
+  progress, range_by_hand, range_only, results_alone, stricken, village, village_scenario,
+  with_cover,
+}
 
 const ordinary = Setup {
   workers: 4,
@@ -37,6 +40,22 @@ type SmallSetup = Setup where it.workers <= 12 and it.faults.max_delay <= 80
 test "whatever the cluster, the results are a lone runner's" (setup: SmallSetup, seed: Int) {
   set_time_limit(120s)
   expect_lone_runners_results(three_scenarios(seed), setup)
+}
+
+test "whatever the cluster, N and the range are a lone runner's" (setup: SmallSetup, seed: Int) {
+  set_time_limit(120s)
+  model = Model { ..village, seed }
+  scenarios = [
+    range_only(75, 1, 80),
+    with_cover(village_scenario(0.7, 80), 60, 1),
+    range_only(99, 0, 40),
+  ].map(scenario => Scenario { ..scenario, model })
+  boards = run_quietly(scenarios, setup).coordinator.boards
+  for at, percent in [75, 60, 99] {
+    results = results_alone(scenarios[at])
+    expect boards[at].series.results == results
+    expect boards[at].series.range == range_by_hand(results, percent)
+  }
 }
 
 test "it finishes on the worst network, whose delays are far longer than a lease" {

@@ -1,8 +1,8 @@
 import ./clinic { Hundredths, Model, People, Percent, Spread }
 import ./cover { Cover, CoverPercent }
 import ./helpers {
-  finished_trial, progress, range_by_hand, results_alone, stricken, trial_after, village,
-  village_scenario, with_cover,
+  finished_trial, progress, range_by_hand, range_only, results_alone, stricken, trial_after,
+  village, village_scenario, with_cover,
 }
 import ./worker { Worker }
 
@@ -141,12 +141,13 @@ test "effort goes to the scenario whose results vary more" {
   expect effort([calm, varied], 5000) is [few, many] and 4 * few < many
 }
 
-test "a scenario whose mean is tight still competes while its range is wide" {
+test "a scenario whose mean is tight, or isn't wanted, still competes while its range is wide" {
   // The rival needs over 300 trials, but after 150 it's less loose than a range that's a bed out.
   rival = village_scenario(0.2, 5000)
   easy_mean = village_scenario(100, 5000)
   expect effort([rival, easy_mean], 300) == [300, 0]
-  expect effort([rival, with_cover(easy_mean, 80, 0)], 300) is [_, many] and many >= 150
+  wide = each(with_cover(easy_mean, 80, 0), range_only(80, 0))
+  expect effort([rival, wide], 300) is [_, many] and many >= 150
 }
 
 test "a scenario that has stopped gets no more trials" {
@@ -174,6 +175,7 @@ fn surge_of(model: Model) -> F64 {
 
 // The margin that a textbook would expect from this many trials, over the one that's wanted.
 fn mean_looseness(scenario: Scenario, results: [People], trials: Int) -> F64 {
+  wanted = scenario.margin else return 0.0
   surge = surge_of(scenario.model)
   var variance = surge * surge
   if results.size >= 2 {
@@ -182,7 +184,7 @@ fn mean_looseness(scenario: Scenario, results: [People], trials: Int) -> F64 {
     variance /= F64(results.size - 1)
   }
 
-  1.96 * (variance / F64(max(trials, 1))).sqrt() / (F64(scenario.margin.units) / 100.0)
+  1.96 * (variance / F64(max(trials, 1))).sqrt() / (F64(wanted.units) / 100.0)
 }
 
 // The measure that NOTES.md gives for a range.
@@ -212,6 +214,7 @@ data Town {
   admitted_percent: Percent,
   margin: MarginUnits,
   cover: (CoverPercent, FewBeds)?,
+  skips_mean: Bool,  // if it has cover
 }
 
 test "each new trial goes to the loosest scenario that has room, however the results come in" (
@@ -219,7 +222,12 @@ test "each new trial goes to the loosest scenario that has room, however the res
   picks: [u8; 200],
 ) {
   scenarios = towns.map(town => Scenario {
-    ..village_scenario(Hundredths.units(town.margin), max_trials: 80),
+    ..village_scenario(1, max_trials: 80),
+    margin: if town.skips_mean and town.cover is not none {
+      none
+    } else {
+      Hundredths.units(town.margin)
+    },
     model: Model { ..village, spread: town.spread, admitted_percent: town.admitted_percent },
     cover: town.cover.map(((percent, margin)) => Cover { percent, margin }),
   })

@@ -30,6 +30,12 @@ pub fn village_scenario(margin: Margin, max_trials: MaxTrials = 1000) -> Scenari
   Scenario { name: "village", model: village, margin, max_trials }
 }
 
+// It doesn't wait for its mean.
+pub fn range_only(percent: CoverPercent, margin: People, max_trials: MaxTrials = 1000) -> Scenario {
+  cover = Cover { percent, margin }
+  Scenario { name: "village", model: village, margin: none, cover, max_trials }
+}
+
 pub fn with_cover(scenario: Scenario, percent: CoverPercent, margin: People) -> Scenario {
   Scenario { ..scenario, cover: Cover { percent, margin } }
 }
@@ -47,6 +53,10 @@ pub fn range_by_hand(results: [People], percent: Int) -> Range {
   Range { low, enough: in_order[k - 1], high: in_order.get(k + d - 1) }
 }
 
+fn is_mean_tight(scenario: Scenario, tally: Tally) -> Bool {
+  scenario.margin is none or tally.verdict(Scenario { ..scenario, cover: none }) == :settled
+}
+
 fn is_covered_by_hand(scenario: Scenario, results: [People]) -> Bool {
   wanted = scenario.cover else return true
   Range { low, enough, high: some(high) } = range_by_hand(results, wanted.percent) else return false
@@ -55,10 +65,14 @@ fn is_covered_by_hand(scenario: Scenario, results: [People]) -> Bool {
 
 // What one person would get by running trials 1, 2, 3 and so on until the rule says to stop.
 pub fn results_alone(scenario: Scenario) -> List<People> {
-  mean_only = Scenario { ..scenario, cover: none }
   var results = List<People>(), tally = Tally()
   while results.size < scenario.max_trials {
-    if tally.verdict(mean_only) == :settled and is_covered_by_hand(scenario, results) { break }
+    if results.size >= 30
+        and is_mean_tight(scenario, tally)
+        and is_covered_by_hand(scenario, results) {
+      break
+    }
+
     beds = beds_of(scenario.model, results.size + 1)
     results.push(beds)
     tally = tally.plus(beds)

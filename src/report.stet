@@ -20,7 +20,7 @@ fn estimate_row(series: Series) -> List<Text> {
     scenario.name,
     "{series.tally.mean()}",
     "{series.tally.margin(scenario.model)}",
-    "{scenario.margin}",
+    if scenario.margin is some(wanted) { "{wanted}" } else { "-" },
     "1-{series.results.size}",
     outcome(verdict),
   ]

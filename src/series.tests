@@ -1,5 +1,6 @@
 import ./helpers {
-  beds_of, finished_trial, range_by_hand, results_alone, village, village_scenario, with_cover,
+  beds_of, finished_trial, range_by_hand, range_only, results_alone, village, village_scenario,
+  with_cover,
 }
 
 fn Series.finish(edit self, number: Int) { @record(finished_trial(village, number)) }
@@ -44,7 +45,7 @@ test "with cover, it stops where sorting by hand would, whatever the order" (
   first_to_arrive: List<u8>,
   percent: cover.CoverPercent,
 ) {
-  scenario = with_cover(village_scenario(each(0.5, 5), max_trials: 150), percent, each(0, 1, 2))
+  scenario = Scenario { ..range_only(percent, each(0, 1, 2), 150), margin: each(none, 0.5, 5) }
   var series = Series(scenario)
   for number in first_to_arrive { series.finish(number) }
   for number in reverse 1..151 { series.finish(number) }
@@ -60,7 +61,7 @@ fn trials_to_stop(scenario: Scenario) -> Int {
 }
 
 test "a range that was tight earlier doesn't count once the mean is" {
-  expect trials_to_stop(with_cover(village_scenario(100), 75, 1)) == 44
+  expect trials_to_stop(range_only(75, 1)) == 44
   expect trials_to_stop(village_scenario(0.65)) == 61
   expect trials_to_stop(with_cover(village_scenario(0.65), 75, 1)) == 63
 }

@@ -20,10 +20,10 @@ pub type Margin = Hundredths where 0.01 <= it <= 1_000_000, "has to be from 0.01
 pub data Scenario {
   name: Text,
   model: Model,
-  margin: Margin,
+  margin: Margin?,  // none if it doesn't wait for its mean
   cover: Cover? = none,
   max_trials: MaxTrials,
-}
+} where margin is not none or cover is not none
 
 // Why a scenario stopped.
 pub type Verdict = settled | out_of_trials
@@ -70,7 +70,8 @@ pub spec fn is_within(model: Model, margin: Int, count: Int, total: Int, squares
 }
 
 pub spec fn is_precise(scenario: Scenario, count: Int, total: Int, squares: Int) -> Bool {
-  count >= 30 and is_within(scenario.model, scenario.margin.units, count, total, squares)
+  wanted = scenario.margin else return count >= 30
+  count >= 30 and is_within(scenario.model, wanted.units, count, total, squares)
 }
 
 // The scenario doesn't ask for cover, or this range is as tight as it asks.
@@ -93,7 +94,7 @@ pub fn Tally.verdict(self, scenario: Scenario, range: Range? = none) -> Verdict?
     == (is_precise(scenario, @count, @total, @squares) and is_covered(scenario, range))
   claim (result is none) == (result != :settled and @count < scenario.max_trials)
 
-  waits_for_mean = not @is_tight(scenario.model, scenario.margin)
+  waits_for_mean = scenario.margin is some(margin) and not @is_tight(scenario.model, margin)
   waits_for_range = scenario.cover is some(wanted) and range?.is_tight(wanted.margin) != true
   if @count >= min_trials and not waits_for_mean and not waits_for_range { return :settled }
   if @count >= scenario.max_trials { :out_of_trials } else { none }
@@ -123,14 +124,15 @@ pub fn Tally.margin(self, model: Model) -> Hundredths {
 // Nobody is told that an estimate has settled, and shown a margin wider than they asked for.
 pub proof fn settled_is_tight(tally: Tally, scenario: Scenario, range: Range?) {
   require tally.verdict(scenario, range) == :settled
-  claim tally.margin(scenario.model) <= scenario.margin
+  claim if scenario.margin is some(wanted) { tally.margin(scenario.model) <= wanted }
   claim is_covered(scenario, range)
 }
 
 // An estimate that ran out of trials is shown a margin or a range that's wider than was asked for.
 pub proof fn out_of_trials_is_loose(tally: Tally, scenario: Scenario, range: Range?) {
   require tally.verdict(scenario, range) == :out_of_trials
-  claim tally.margin(scenario.model) > scenario.margin or not is_covered(scenario, range)
+  claim (scenario.margin is some(wanted) and tally.margin(scenario.model) > wanted)
+    or not is_covered(scenario, range)
 }
 
 // Results that are all alike don't pass for certainty, unless nobody can need a bed.
@@ -143,17 +145,17 @@ pub proof fn margin_is_never_zero(tally: Tally, model: Model) {
 // does, since a float can't be a key.
 pub type Looseness = u64
 
-// How loose the estimate is likely to be after this many trials, going by the looser of its mean
-// and its range. This only steers effort, so floats will do.
+// How loose the estimate is likely to be after this many trials, going by the looser of the
+// things that it waits for. This only steers effort, so floats will do.
 pub fn Tally.looseness(
   self,
   scenario: Scenario,
   trials: TrialCount,
   range: Range? = none,
 ) -> Looseness {
-  for_mean = @trials_for_mean(scenario.model, scenario.margin)
+  for_mean = scenario.margin.map(wanted => @trials_for_mean(scenario.model, wanted))
   for_range = scenario.cover.map(wanted => @trials_for_range(scenario.model, wanted, range))
-  (max(for_mean, for_range else 0.0) / F64(max(trials, 1))).bits()
+  (max(for_mean else 0.0, for_range else 0.0) / F64(max(trials, 1))).bits()
 }
 
 // About how many trials it will take, in all, for the mean to be tight.

@@ -1,5 +1,5 @@
 import ./exact { true_mean }
-import ./helpers { beds_of, results_alone, tiny, village, village_scenario, with_cover }
+import ./helpers { beds_of, range_only, results_alone, tiny, village, village_scenario, with_cover }
 
 fn tally_of(results: [People]) -> Tally {
   var tally = Tally()
@@ -58,6 +58,13 @@ test "with cover, the mean and the range both have to be tight, from the 30th tr
   expect repeated(4, 400).verdict(scenario, wide) == :out_of_trials
 }
 
+test "with no margin, only the range is waited for, but still from the 30th trial on" {
+  tight = Range { low: 3, enough: 4, high: 5 }
+  expect repeated(4, 29).verdict(range_only(75, 1), tight) is none
+  expect repeated(4, 30).verdict(range_only(75, 1), tight) == :settled
+  expect repeated(4, 30).verdict(range_only(75, 0), tight) is none
+}
+
 test "the mean is rounded to the nearest hundredth" {
   expect tally_of([0, 0, 1]).mean() == 0.33
   expect tally_of([0, 1, 1]).mean() == 0.67
@@ -83,7 +90,7 @@ test "with no trials out, a range is looser than 1 just when it isn't tight" (
   range: Range,
   wanted: Cover,
 ) {
-  scenario = Scenario { ..village_scenario(1_000_000), cover: wanted }
+  scenario = range_only(wanted.percent, wanted.margin)
   looseness = F64.from_bits(repeated(3, 50).looseness(scenario, 50, range))
   expect (looseness > 1.0) == not range.is_tight(wanted.margin)
 }
