@@ -3,6 +3,7 @@ import csv
 import printf
 import unicode
 import ./cluster { Cluster }
+import ./cover { Range }
 import ./events { Event }
 import ./protocol { Job }
 import ./series { Series }
@@ -13,24 +14,44 @@ table outcome(verdict: Verdict) -> Str {
   :out_of_trials => "out of trials"
 }
 
-fn estimate_row(series: Series) -> List<Text> {
+table alignment(column: Str) -> unicode.Align {
+  "scenario" or "outcome" => :left
+  else                    => :right
+}
+
+fn ends(range: Range) -> Text {
+  if range.high is some(high) { "{range.low}-{high}" } else { "{range.low}-?" }
+}
+
+fn cover_cells(series: Series) -> List<Text> {
+  wanted = series.scenario.cover else return ["-", "-", "-", "-"]
+  range = series.range else panic("a series that has stopped has results")
+  ["{wanted.percent}%", "{range.enough}", ends(range), "{wanted.margin}"]
+}
+
+fn estimate_row(series: Series, shows_cover: Bool) -> List<Text> {
   verdict = series.verdict() else panic("only a series that has stopped is reported")
   scenario = series.scenario
-  [
+  var cells: List<Text> = [
     scenario.name,
     "{series.tally.mean()}",
     "{series.tally.margin(scenario.model)}",
     if scenario.margin is some(wanted) { "{wanted}" } else { "-" },
-    "1-{series.results.size}",
-    outcome(verdict),
   ]
+
+  if shows_cover { cells.append(cover_cells(series)) }
+  cells + ["1-{series.results.size}", outcome(verdict)]
 }
 
 // This sees only the series, so nothing about the cluster can show in it.
 pub fn estimates(forecast: [Series]) -> Text {
-  var rows: List<List<Text>> = [["scenario", "beds", "margin", "wanted", "trials", "outcome"]]
-  for series in forecast { rows.push(estimate_row(series)) }
-  unicode.format_table(rows, [:left, :right, :right, :right, :right, :left])
+  shows_cover = forecast.any(series => series.scenario.cover is not none)
+  var header: List<Text> = ["scenario", "beds", "margin", "wanted"]
+  if shows_cover { header += ["cover", "enough", "range", "within"] }
+  header += ["trials", "outcome"]
+
+  rows = [header] + forecast.map(series => estimate_row(series, shows_cover))
+  unicode.format_table(rows, header.map(name => alignment(name)))
 }
 
 // Every trial behind the estimates, as CSV.

@@ -2,6 +2,7 @@
 import csv
 import unicode
 import ./clinic { Model, People, Percent, Spread }
+import ./cover { Cover, CoverPercent }
 import ./stopping { Margin, MaxTrials, Scenario }
 
 // What a reader sees of a name in the table of estimates, where nothing else tells two rows apart.
@@ -22,8 +23,17 @@ data Row {
   first_cases: People,
   spread: Spread,
   admitted_percent: Percent,
-  margin: Margin,
-} where 1 <= first_cases <= population, "first_cases has to be from 1 to the population"
+  margin: Margin?,
+  cover_percent: CoverPercent?,
+  cover_margin: People?,
+}
+  where cover_percent is none or cover_margin is not none,
+    "cover_margin: is empty, but cover_percent isn't",
+    cover_margin is none or cover_percent is not none,
+    "cover_percent: is empty, but cover_margin isn't",
+    margin is not none or cover_percent is not none,
+    "margin: is empty, but must be a number with at most 2 decimal places",
+    1 <= first_cases <= population, "first_cases has to be from 1 to the population"
 
 Row is csv.Csv
 
@@ -42,7 +52,8 @@ pub Problem is Shown {
 // Every scenario gets the same seed, so its estimate doesn't depend on its place in the file.
 pub fn parse(bytes: [u8], seed: Int, max_trials: MaxTrials) -> List<Scenario> {
   text = bytes.utf8() else fail Problem.not_utf8
-  rows = csv.decode<Row>(text, ',', csv.RecordOptions { trim_cells: true })
+  options = csv.RecordOptions { allow_missing: ["cover_percent", "cover_margin"], trim_cells: true }
+  rows = csv.decode<Row>(text, ',', options)
   if rows.is_empty() { fail Problem.no_scenarios }
 
   var names = Set<Text>()
@@ -62,5 +73,9 @@ fn Row.scenario(self, seed: Int, max_trials: MaxTrials) -> Scenario {
     seed,
   }
 
-  Scenario { name: @name, model, margin: @margin, max_trials }
+  Scenario { name: @name, model, margin: @margin, cover: @cover(), max_trials }
+}
+
+fn Row.cover(self) -> Cover? {
+  Cover { percent: try @cover_percent, margin: try @cover_margin }
 }

@@ -1,4 +1,4 @@
-import ./helpers { village_scenario }
+import ./helpers { range_only, village_scenario, with_cover }
 
 const header = "name,population,first_cases,spread,admitted_percent,margin\n"
 
@@ -40,6 +40,54 @@ test "a file needs every column, some scenarios, and a different name for each" 
   expect complaint("") == "name: there's no column with this name, on line 1"
   expect complaint(header) == "there are no scenarios"
   expect complaint("{header}a,9,1,1,1,1\na,8,1,1,1,1") == "two scenarios are named a"
+}
+
+const cover_header = "{header.trim()},cover_percent,cover_margin\n"
+
+test "a row may ask for cover, and then may leave its margin blank" {
+  rows = ["0.5,,", "0.5, , ", "0.5,50,0", " ,99,1000000"]
+  expect rows.flat_map(row => parse("{cover_header}village,60,1,1.8,25,{row}", 1, 1000)) == [
+    village_scenario(0.5),
+    village_scenario(0.5),
+    with_cover(village_scenario(0.5), 50, 0),
+    range_only(99, 1_000_000),
+  ]
+}
+
+table BadCover      | cells: Str     | column: Str {
+  no_cover_margin   | "1,95,"        | "cover_margin"
+  no_percent        | "1,,1"         | "cover_percent"
+  only_percent      | ",95,"         | "cover_margin"
+  only_cover_margin | ",,1"          | "cover_percent"
+  nothing_wanted    | ",,"           | "margin"
+  zero_margin       | "0,95,1"       | "margin"
+  low_percent       | "1,49,1"       | "cover_percent"
+  high_percent      | "1,100,1"      | "cover_percent"
+  part_percent      | "1,97.5,1"     | "cover_percent"
+  percent_sign      | "1,95%,1"      | "cover_percent"
+  negative          | "1,95,-1"      | "cover_margin"
+  too_wide          | "1,95,1000001" | "cover_margin"
+  part_bed          | "1,95,0.5"     | "cover_margin"
+}
+
+test "a bad request for cover is refused, with its column and its line" {
+  bad = each(BadCover.all)
+  message = complaint("{cover_header}a,60,1,1.8,25,1,95,1\nb,60,1,1.8,25,{bad.cells}")
+  expect message.starts_with("{bad.column}: ") and message.ends_with("on line 3")
+}
+
+test "a column for cover that's missing counts as blank, but the margin's has to be there" {
+  (given, missing) = each(("cover_percent", "cover_margin"), ("cover_margin", "cover_percent"))
+  start = "{header.trim()},{given}\nvillage,60,1,1.8,25,0.5,"
+  expect parse(start, 1, 1000) == [village_scenario(0.5)]
+  expect complaint("{start}95") == "{missing}: is empty, but {given} isn't, on line 2"
+  expect complaint("{cover_header.replace(",margin", "")}a,60,1,1.8,25,95,1")
+    == "margin: there's no column with this name, on line 1"
+}
+
+test "without cover, a blank margin is refused as any other missing number is" {
+  expect complaint("{header}a,60,1,1.8,25,")
+    == "margin: is empty, but must be a number with at most 2 decimal places, on line 2"
 }
 
 test "two names that look the same are refused" {
