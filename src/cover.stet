@@ -29,6 +29,9 @@ pub spec fn result_at(results: [People], place: Int) -> Int { fewest_from(0, res
 
 spec fn fewest_from(from: Int, results: [People], place: Int) -> Int {
   decreases clinic.max_population - from
+  claim result >= from and (result <= clinic.max_population or result == from)
+  claim result >= clinic.max_population or times_sufficed(results, result) >= place
+  claim every fewer in from..result { times_sufficed(results, fewer) < place }
 
   if from >= clinic.max_population or times_sufficed(results, from) >= place {
     from
@@ -47,8 +50,22 @@ pub spec fn three_errors(trials: Int, percent: Int) -> Int {
 
 spec fn root_from(from: Int, square: Int) -> Int {
   decreases square - from
+  claim result >= from and (100 * result) * (100 * result) >= square
+  claim result == from or (100 * (result - 1)) * (100 * (result - 1)) < square
 
   if (100 * from) * (100 * from) >= square { from } else { root_from(from + 1, square) }
+}
+
+pub spec fn Range.is_of(self, results: [People], percent: Int) -> Bool {
+  k = place_of_enough(results.size, percent)
+  d = three_errors(results.size, percent)
+  @low == result_at(results, k - d)
+    and @enough == result_at(results, k)
+    and if @high is some(high) {
+      k + d <= results.size and high == result_at(results, k + d)
+    } else {
+      k + d > results.size
+    }
 }
 
 // The range of these results has an upper end, and neither end is too far from enough.
@@ -62,6 +79,8 @@ pub spec fn is_met(wanted: Cover, results: [People]) -> Bool {
 
 // How many places the range runs either way, among the sorted results.
 fn places_either_way(trials: Size, percent: CoverPercent) -> Int {
+  claim result == three_errors(trials, percent)
+
   square = standard_errors * standard_errors * trials * percent * (100 - percent)
   root = square.isqrt()
   (if root * root < square { root + 1 } else { root }).ceil_div(100)
@@ -73,29 +92,80 @@ fn places_either_way(trials: Size, percent: CoverPercent) -> Int {
 pub type Shortfalls {
   trials: Size = 0,
   by_beds: List<u32> = [],  // stops at the largest result, which was never too few
+  pub readonly results: ProofOnly<List<People>> = proof_only([]),
+}
+  claim @trials == @results.size and every beds in @results { beds <= @by_beds.size }
+  claim @by_beds.size <= clinic.max_population
+  claim every beds, short in @by_beds { short == @trials - times_sufficed(@results, beds) }
+
+pub fn Shortfalls.new() -> Shortfalls {
+  claim result.results.is_empty()
+
+  Shortfalls {}
 }
 
-pub fn Shortfalls.new() -> Shortfalls { Shortfalls {} }
-
 pub fn Shortfalls.add(edit self, beds: People) {
+  claim @results == old @results + [beds]
+
   @by_beds.grow_to(beds, 0)
   for fewer in 0..beds { @by_beds[fewer] += 1 }
   @trials += 1
+  @results = proof_only(@results + [beds])
 }
 
 // The fewest beds that sufficed in at least this many trials.
 fn Shortfalls.fewest_for(self, trials: Int) -> People {
   require trials <= @trials
+  claim result == result_at(@results, trials)
 
   @by_beds.partition_point(short => @trials - short < trials)
 }
 
 pub fn Shortfalls.range(self, percent: CoverPercent) -> Range {
+  claim result.is_of(@results, percent)
+
   rank = (@trials * percent).ceil_div(100)
   places = places_either_way(@trials, percent)
   Range {
     low: @fewest_for(rank - places),
     enough: @fewest_for(rank),
     high: if rank + places <= @trials { @fewest_for(rank + places) } else { none },
+  }
+}
+
+// The beds called enough suffice in at least the share of trials that was asked for, and no fewer
+// do.
+pub proof fn enough_is_fewest(range: Range, results: [People], percent: CoverPercent) {
+  require range.is_of(results, percent)
+  claim 100 * results.count(needed => needed <= range.enough) >= percent * results.size
+  claim every fewer in 0..range.enough {
+    100 * results.count(needed => needed <= fewer) < percent * results.size
+  }
+}
+
+// From the 30th trial on, the lower end is a real result. Enough is never outside the range.
+pub proof fn enough_is_in_range(results: [People], percent: CoverPercent) {
+  k = place_of_enough(results.size, percent)
+  d = three_errors(results.size, percent)
+  claim if results.size >= 30 { 1 <= k - d <= k <= results.size }
+  claim result_at(results, k - d) <= result_at(results, k) <= result_at(results, k + d)
+}
+
+// Counting gives what sorting would.
+pub proof fn places_are_sorted(results: [People], in_order: [People], place: Int) {
+  require is_permutation(in_order, results), in_order.is_sorted(), 1 <= place <= results.size
+  claim result_at(results, place) == in_order[place - 1]
+
+  // It sufficed for every result up to its place, and a bed fewer did for none from there on.
+  beds = in_order[place - 1]
+  prove times_sufficed(in_order[..place], beds) == place
+  prove times_sufficed(in_order, beds) >= place
+  prove times_sufficed(results, beds) >= place
+  found = result_at(results, place)
+  prove found <= beds
+  prove times_sufficed(results, found) == times_sufficed(in_order, found)
+  if found < beds {
+    prove times_sufficed(in_order[place - 1..], found) == 0
+    prove times_sufficed(in_order, found) < place
   }
 }

@@ -32,6 +32,13 @@ pub type Series {
   claim @tally.count == @results.size
   claim @tally.total == @results.sum() and @tally.squares == sum_of_squares(@results)
 
+  // So does the range.
+  claim if @scenario.cover is some(wanted) {
+    @shortfalls.results == @results
+      and if @range is some(range) { range.is_of(@results, wanted.percent) } else { true }
+  }
+  claim (@range is none) == (@scenario.cover is none or @results.is_empty())
+
   // The run never goes past the first point at which it's enough.
   claim every size in 0..@results.size { not is_enough(@scenario, @results[..size]) }
 
@@ -48,6 +55,7 @@ pub fn Series.new(scenario: Scenario) -> Series {
 pub fn Series.verdict(self) -> Verdict? {
   claim (result is not none) == is_enough(@scenario, @results)
   claim (result == :settled) == is_settled(@scenario, @results)
+  claim if result == :settled { stopping.is_covered(@scenario, @range) }
 
   @tally.verdict(@scenario, @range)
 }

@@ -126,6 +126,17 @@ pub proof fn settled_is_tight(tally: Tally, scenario: Scenario, range: Range?) {
   require tally.verdict(scenario, range) == :settled
   claim if scenario.margin is some(wanted) { tally.margin(scenario.model) <= wanted }
   claim is_covered(scenario, range)
+
+  if scenario.margin is some(wanted) {
+    wider_is_within(scenario.model, wanted.units, tally.margin(scenario.model).units - 1, tally)
+  }
+}
+
+proof fn wider_is_within(model: Model, margin: Int, wider: Int, tally: Tally) {
+  require tally.count > 1, margin >= 0
+  claim if margin <= wider and is_within(model, margin, tally.count, tally.total, tally.squares) {
+    is_within(model, wider, tally.count, tally.total, tally.squares)
+  }
 }
 
 // An estimate that ran out of trials is shown a margin or a range that's wider than was asked for.
