@@ -33,7 +33,53 @@ input, and 3 if the output couldn't be written.
 | `first_cases` | How many are ill in the first week |
 | `spread` | How many people a case infects while nobody is immune, from 0 to 10 |
 | `admitted_percent` | The chance that a case needs a bed for the week, as a whole percentage |
-| `margin` | The margin that's wanted, in beds, from 0.01 |
+| `margin` | The margin that's wanted, in beds, from 0.01. A row that asks for cover may leave it blank |
+| `cover_percent` | Optional: the share of trials that the beds should be enough for, from 50 to 99 |
+| `cover_margin` | Optional: how far the range may be from enough, in whole beds up to 1,000,000 |
+
+## How many beds are enough
+
+A clinic with the mean number of beds is short in about half of the trials. To ask for the beds that
+are enough in more of them, fill in both `cover_percent` and `cover_margin`:
+
+    name,population,first_cases,spread,admitted_percent,margin,cover_percent,cover_margin
+    mild,2000,3,0.9,5,0.25,,
+    seasonal,2000,2,1.4,5,,90,1
+    severe,2000,1,2.2,8,1,95,1
+
+    scenario   beds  margin  wanted  cover  enough  range  within  trials  outcome
+    mild       0.63    0.25    0.25      -       -      -       -   1-798  settled
+    seasonal   6.02    1.25       -    90%       9   8-10       1   1-170  settled
+    severe    27.97    0.75    1.00    95%      40  39-41       1  1-1000  settled
+
+`severe` needs 28 beds on average, but it takes 40 to be enough in 95% of its trials. That's the
+950th of its 1,000 results, smallest first. The `range` says how sure that figure is. It runs three
+standard errors either way, which here is from the 929th result to the 971st. A range such as `38-?`
+has too few trials for an upper end: 95% takes at least 180, and 99% at least 900.
+
+The row stops at the first trial, from the 30th on, at which both ends are `within` that many beds
+of `enough`, and the mean's margin is within what's `wanted`. `seasonal` left `margin` blank, so it
+waited only for its range. NOTES.md has the exact rule, and how a range competes for workers.
+
+**A `cover_margin` of 0 may never settle.** If some number of beds is enough in almost exactly the
+share that was asked for, the range keeps both that number and the next, until `--max-trials`. A
+larger one can do the same, if that share falls between the outbreaks that die out and the rest.
+
+These counts are for the seeds 1 to 1,000, and aren't limits.
+
+| Scenario | Truly enough | The range held it, in 1,000 | Settled |
+|-|-:|-:|-:|
+| `mild,2000,3,0.9,5,,95,1` | 2 | 1,000 | 1,000 |
+| `seasonal,2000,2,1.4,5,,90,1` | 9 | 1,000 | 1,000 |
+| `village,60,1,1.8,25,,95,0` | 5 | 1,000 | 1,000 |
+| `village,60,1,1.8,25,,75,1` | 4 | 999 | 1,000 |
+| `severe,2000,1,2.2,8,,50,2` | 31 | 999 | 1,000 |
+| `severe,2000,1,2.2,8,1,95,1` | 39 | 998 | 1,000 |
+| `coin,1,1,0,50,,50,0` | 0 | 961 | 81 |
+
+`coin` needs no bed in exactly half of its trials, so it settles only by luck, and 39 of those 81
+runs missed the truth. The small towns' truths are worked out from the model's probabilities, and
+the others from a million trials.
 
 ## How far to trust a margin
 
@@ -58,7 +104,8 @@ These counts are for the seeds 1 to 1,000, with the mean and the margin as they'
   stops sooner. `tiny` with a margin of 0.1 is about 2% low on average.
 
 The small towns' true means are worked out from the model's probabilities, and the others are the
-means of a million trials. So 95% isn't guaranteed, and these counts aren't limits.
+means of long runs, of up to a million trials. So 95% isn't guaranteed, and these counts aren't
+limits.
 
 ## How it works
 
@@ -115,8 +162,8 @@ The coordinator, whatever crashes and whichever messages arrive:
   trials of the same number are inherited.
 - How loose a scenario is, against a textbook's formula that counts the trials that are still out.
 - That the outbreak follows the model, against a plain version and against exact means.
-- How often a margin holds the truth. slow/margins.sh checks the table above, and the ordinary tests
-  check two of its rows.
+- How often a margin or a range holds the truth. slow/margins.sh and slow/ranges.sh check the tables
+  above, and the ordinary tests check three of their rows.
 - That a file of many scenarios takes about as long as its parts would.
 - Reading the scenarios and options, and printing the reports, the trace and the summary.
 

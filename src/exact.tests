@@ -1,4 +1,4 @@
-// The true mean of a small town's busiest week, worked out from the model's probabilities. It draws
+// The truth about a small town's busiest week, worked out from the model's probabilities. It draws
 // no random numbers, and shares no code with a trial.
 import ./clinic { Model }
 
@@ -35,10 +35,10 @@ fn infection_chances(healthy: Int, model: Model) -> List<List<F64>> {
   by_cases
 }
 
-// A mean of whole numbers is the sum of the chances of exceeding 0, 1, 2 and so on.
-pub fn true_mean(model: Model) -> F64 {
+// The chances that a trial needs more than 0, 1, 2 beds and so on.
+fn chances_of_exceeding(model: Model) -> List<F64> {
   infections = List.filled_by(model.population, healthy => infection_chances(healthy, model))
-  var mean = 0.0
+  var chances = List<F64>()
   for beds in 0..model.population {
     // Item [healthy][cases] is the chance that no week from then on needs more than `beds`.
     var enough = List<List<F64>>()
@@ -56,8 +56,16 @@ pub fn true_mean(model: Model) -> F64 {
       enough.push(row)
     }
 
-    mean += 1.0 - enough[model.population - model.first_cases][model.first_cases]
+    chances.push(1.0 - enough[model.population - model.first_cases][model.first_cases])
   }
 
-  mean
+  chances
+}
+
+// A mean of whole numbers is the sum of those chances.
+pub fn true_mean(model: Model) -> F64 { chances_of_exceeding(model).sum() }
+
+// The fewest beds whose chance of sufficing is at least this percentage.
+pub fn truly_enough(model: Model, percent: Int) -> Int {
+  chances_of_exceeding(model).count(chance => 100.0 * (1.0 - chance) < F64(percent))
 }

@@ -1,3 +1,5 @@
+import ./clinic { Model }
+import ./exact { truly_enough }
 import ./helpers {
   beds_of, finished_trial, range_by_hand, range_only, results_alone, village, village_scenario,
   with_cover,
@@ -64,4 +66,29 @@ test "a range that was tight earlier doesn't count once the mean is" {
   expect trials_to_stop(range_only(75, 1)) == 44
   expect trials_to_stop(village_scenario(0.65)) == 61
   expect trials_to_stop(with_cover(village_scenario(0.65), 75, 1)) == 63
+}
+
+// For how many of the seeds 1 to 1,000 the range holds the beds that are truly enough.
+fn times_held(scenario: Scenario, truth: Int) -> Int {
+  var held = 0
+  for seed in 1..=1000 {
+    model = Model { ..scenario.model, seed }
+    var series = Series(Scenario { ..scenario, model })
+    while not series.has_stopped() {
+      series.record(finished_trial(model, series.results.size + 1))
+    }
+
+    if series.range is some(Range { low, high: some(high), .. }) and low <= truth <= high {
+      held += 1
+    }
+  }
+
+  held
+}
+
+// README.md gives these figures, and slow/ranges.sh checks the whole of its table.
+test "the village's range nearly always holds the truth" {
+  set_time_limit(120s)
+  expect truly_enough(village, 75) == 4 and truly_enough(village, 95) == 5
+  expect times_held(range_only(75, 1), 4) == 999
 }
