@@ -56,6 +56,7 @@ spec fn root_from(from: Int, square: Int) -> Int {
   if (100 * from) * (100 * from) >= square { from } else { root_from(from + 1, square) }
 }
 
+// It has results K - D, K and K + D, and no upper end just when there is no result K + D.
 pub spec fn Range.is_of(self, results: [People], percent: Int) -> Bool {
   k = place_of_enough(results.size, percent)
   d = three_errors(results.size, percent)
@@ -86,42 +87,59 @@ fn places_either_way(trials: Size, percent: CoverPercent) -> Int {
   (if root * root < square { root + 1 } else { root }).ceil_div(100)
 }
 
-// How often each number of beds would have been too few. This stands in for the sorted results,
-// which would take longer to keep in order the more there were. Adding a result costs a little for
-// each of its beds, and its trial has already spent far more on each.
-pub type Shortfalls {
+// A result that has come up, and how many trials needed at least that many beds.
+data Level { beds: People, reached: Size }
+
+// This stands in for the sorted results, which would take longer to keep in order the more there
+// were. Adding a result touches at most one level for each of its beds, unless it's a new one, and
+// its trial has already spent far more on each.
+pub type Ranking {
   trials: Size = 0,
-  by_beds: List<u32> = [],  // stops at the largest result, which was never too few
+  levels: List<Level> = [],
   pub readonly results: ProofOnly<List<People>> = proof_only([]),
 }
-  claim @trials == @results.size and every beds in @results { beds <= @by_beds.size }
-  claim @by_beds.size <= clinic.max_population
-  claim every beds, short in @by_beds { short == @trials - times_sufficed(@results, beds) }
+  claim @trials == @results.size
 
-pub fn Shortfalls.new() -> Shortfalls {
+  // The levels rise, every result has one, and each has the right count.
+  claim every i, lower in @levels {
+    every j in i + 1..@levels.size { lower.beds < @levels[j].beds }
+  }
+  claim every beds in @results {
+    any level in @levels { level.beds == beds }
+  }
+  claim every level in @levels {
+    level.reached == @trials - times_sufficed(@results, level.beds - 1)
+  }
+
+pub fn Ranking.new() -> Ranking {
   claim result.results.is_empty()
 
-  Shortfalls {}
+  Ranking {}
 }
 
-pub fn Shortfalls.add(edit self, beds: People) {
+pub fn Ranking.add(edit self, beds: People) {
   claim @results == old @results + [beds]
 
-  @by_beds.grow_to(beds, 0)
-  for fewer in 0..beds { @by_beds[fewer] += 1 }
+  at = @levels.partition_point(level => level.beds < beds)
+  if @levels.get(at)?.beds != beds {
+    @levels.insert(at, Level { beds, reached: @levels.get(at)?.reached else 0 })
+  }
+
+  for lower in 0..at + 1 { @levels[lower].reached += 1 }
   @trials += 1
   @results = proof_only(@results + [beds])
 }
 
 // The fewest beds that sufficed in at least this many trials.
-fn Shortfalls.fewest_for(self, trials: Int) -> People {
+fn Ranking.fewest_for(self, trials: Int) -> People {
   require trials <= @trials
   claim result == result_at(@results, trials)
 
-  @by_beds.partition_point(short => @trials - short < trials)
+  needed = @levels.partition_point(level => @trials - level.reached < trials)
+  if needed == 0 { 0 } else { @levels[needed - 1].beds }
 }
 
-pub fn Shortfalls.range(self, percent: CoverPercent) -> Range {
+pub fn Ranking.range(self, percent: CoverPercent) -> Range {
   claim result.is_of(@results, percent)
 
   rank = (@trials * percent).ceil_div(100)

@@ -1,9 +1,9 @@
 import ./helpers { range_by_hand }
 
 fn range_of(results: [People], percent: CoverPercent) -> Range {
-  var shortfalls = Shortfalls()
-  for beds in results { shortfalls.add(beds) }
-  shortfalls.range(percent)
+  var ranking = Ranking()
+  for beds in results { ranking.add(beds) }
+  ranking.range(percent)
 }
 
 // Each result is its own place in the order, and the largest comes first.
@@ -36,12 +36,12 @@ test "after every trial, the range is what sorting by hand gives" (
   percent: CoverPercent,
 ) {
   kinds = each(3, 256)
-  var shortfalls = Shortfalls(), results = List<People>()
+  var ranking = Ranking(), results = List<People>()
   for byte in drawn {
     beds = People(Int(byte) % kinds)
-    shortfalls.add(beds)
+    ranking.add(beds)
     results.push(beds)
-    expect shortfalls.range(percent) == range_by_hand(results, percent)
+    expect ranking.range(percent) == range_by_hand(results, percent)
   }
 }
 

@@ -1,7 +1,7 @@
 // One scenario's results. They may arrive in any order and any number of times, but they count
 // strictly by trial number, and the stopping rule is asked after each one.
 import ./clinic { People, Trial, true_beds }
-import ./cover { Range, Shortfalls }
+import ./cover { Range, Ranking }
 import ./stopping { Scenario, Tally, Verdict, is_precise }
 
 pub spec fn sum_of_squares(results: [People]) -> Int { results.sum(beds => beds * beds) }
@@ -20,9 +20,9 @@ pub type Series {
   pub readonly scenario: Scenario,
   pub readonly results: List<People> = [],  // of trials 1, 2, 3 and so on
   pub readonly tally: Tally = Tally(),
-  pub readonly range: Range? = none,      // of the results, if there are any and cover is wanted
-  shortfalls: Shortfalls = Shortfalls(),  // likewise
-  early: Map<Int, People> = Map(),        // by trial number, waiting for an earlier trial
+  pub readonly range: Range? = none,  // of the results, if there are any and cover is wanted
+  ranking: Ranking = Ranking(),       // likewise
+  early: Map<Int, People> = Map(),    // by trial number, waiting for an earlier trial
 }
   // The results are those of an unbroken run of trials, from the first.
   claim every at, beds in @results { beds == true_beds(@scenario.model, at + 1) }
@@ -34,7 +34,7 @@ pub type Series {
 
   // So does the range.
   claim if @scenario.cover is some(wanted) {
-    @shortfalls.results == @results
+    @ranking.results == @results
       and if @range is some(range) { range.is_of(@results, wanted.percent) } else { true }
   }
   claim (@range is none) == (@scenario.cover is none or @results.is_empty())
@@ -88,8 +88,8 @@ pub fn Series.record(edit self, trial: Trial) {
     @results.push(beds)
     @tally = @tally.plus(beds)
     if @scenario.cover is some(wanted) {
-      @shortfalls.add(beds)
-      @range = @shortfalls.range(wanted.percent)
+      @ranking.add(beds)
+      @range = @ranking.range(wanted.percent)
     }
   }
 }
