@@ -114,9 +114,10 @@ limits.
   coordinator at each heartbeat.
 - The **coordinator** (src/coordinator.stet) saves the copy that's furthest along, and replies with
   the batch that the worker should hold. It passes on a silent worker's trials, and gives each new
-  trial to the scenario whose margin is furthest from what's wanted.
+  trial to the scenario whose margin or range is furthest from what's wanted.
 - A **series** (src/series.stet) holds a result back until all earlier ones are in, and asks the
-  stopping rule (src/stopping.stet) after each.
+  stopping rule (src/stopping.stet) after each. For cover, it keeps a **ranking** of the results
+  (src/cover.stet), so that it needn't sort them each time.
 - The **cluster** (src/cluster.stet) runs the nodes on a simulated network (src/network.stet).
 
 ## What's proved
@@ -126,12 +127,16 @@ The estimates:
 - A trial that's paused, copied and resumed gives the result that it would have given in one go.
 - An estimate's results are those of trials 1 to N, where N is the first point at which the stopping
   rule is met. So two finished runs of a scenario, with the same `--seed` and `--max-trials`, have
-  the same results, whatever the workers and the network did.
+  the same results, the same beds that are enough and the same range, whatever the workers and the
+  network did.
 - A run that finishes has such an estimate for every scenario that it was given.
 - The mean is that of those results, to the nearest hundredth. The margin is the rule's margin,
   rounded up to a hundredth, and is never 0.00 unless nobody can need a bed.
-- An estimate counts as settled only if it has at least 30 trials and its margin is within what was
-  wanted. One that ran out of trials has a wider margin than that.
+- The beds called enough are the fewest that suffice in at least `cover_percent` of those results,
+  and they lie within the range. The range's ends are the ones that sorting those results would give.
+- An estimate counts as settled just when it has at least 30 trials, its margin is within any that
+  was wanted, and any range has both ends within `cover_margin` of enough. One that ran out of
+  trials has a margin or a range that isn't.
 
 These stop at the numbers. Putting them in the table and the list is only tested.
 
@@ -160,11 +165,13 @@ The coordinator, whatever crashes and whichever messages arrive:
   network's faults come at the rates that were asked for.
 - That no trial is in two leases, that no worker is given more than a batch, and the order in which
   trials of the same number are inherited.
-- How loose a scenario is, against a textbook's formula that counts the trials that are still out.
+- How loose a scenario is, against a textbook's formula that counts the trials that are still out,
+  and the measure for a range in NOTES.md.
 - That the outbreak follows the model, against a plain version and against exact means.
 - How often a margin or a range holds the truth. slow/margins.sh and slow/ranges.sh check the tables
   above, and the ordinary tests check three of their rows.
-- That a file of many scenarios takes about as long as its parts would.
+- That a file of many scenarios takes about as long as its parts would, and that asking for cover
+  adds little time.
 - Reading the scenarios and options, and printing the reports, the trace and the summary.
 
 ## What's checked on every call
