@@ -177,13 +177,6 @@ pub proof fn places_are_sorted(results: [People], in_order: [People], place: Int
   // It sufficed for every result up to its place, and a bed fewer did for none from there on.
   beds = in_order[place - 1]
   prove times_sufficed(in_order[..place], beds) == place
-  prove times_sufficed(in_order, beds) >= place
-  prove times_sufficed(results, beds) >= place
   found = result_at(results, place)
-  prove found <= beds
-  prove times_sufficed(results, found) == times_sufficed(in_order, found)
-  if found < beds {
-    prove times_sufficed(in_order[place - 1..], found) == 0
-    prove times_sufficed(in_order, found) < place
-  }
+  if found < beds { prove times_sufficed(in_order[place - 1..], found) == 0 }
 }
