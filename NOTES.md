@@ -1,14 +1,17 @@
 # Notes
 
 ## Open questions
-- **May a file leave out the `margin` column, if every row asks for cover?** Today it may not. "A
-  missing column counts as blank cells" is taken to mean the two optional columns.
+- **Should `--max-cases` stop a scenario for work that its estimate doesn't use?** Today it doesn't.
+  The ticket counts "the trials run for a scenario". But which trials finish ahead of their turn, and
+  how much is redone after a crash, depend on the cluster, so stopping for those would break rule 3.
+  Only trials 1 to N count, once each, and a cluster may follow more cases than the limit.
 
 ## Rules that must always hold
 1. An estimate uses trials 1 to N, each exactly once, with no gaps.
-2. A trial gives the same whole number of beds wherever it runs, and however often it is resumed.
-3. N depends on the results alone. No worker's speed, crash or lost message changes N, the mean, the
-   beds that are enough or their range.
+2. A trial gives the same whole number of beds, and follows the same number of cases, wherever it
+   runs, and however often it is resumed.
+3. N depends on those results alone. No worker's speed, crash or lost message changes N, the mean,
+   the beds that are enough or their range.
 4. A row is never called settled while its range, or a mean that it waits for, is looser than was
    asked for.
 5. No trial is forgotten: if its worker goes silent, another inherits it, and the forecast finishes.
@@ -16,6 +19,9 @@
 7. New trials go to the scenario that is loosest, and never to one that has stopped.
 8. The beds called enough are the fewest that suffice in at least `cover_percent` of trials 1 to N,
    and they lie within the range.
+9. A row is called `out of cases` only if its trials have followed at least `--max-cases` cases, and
+   it's still looser than was asked for.
+10. Any other row is just what it would be without `--max-cases`.
 
 ## Other rules
 The owner has decided these:
@@ -29,6 +35,8 @@ The owner has decided these:
   who holds each trial. Nodes may crash and messages may go astray, but no node lies.
 - Very heavy faults may be slow: scenarios.csv takes about two minutes with
   `--crashes 50 --downtime 1000 --loss 90`, and a tenth of a second without them.
+- The `margin` column has to be in the header, even if every row leaves it blank. Otherwise a
+  misspelled header would let a row settle without waiting for its mean.
 
 Cover:
 - A row fills both `cover_percent` and `cover_margin`, or neither. Only one that fills both may leave
@@ -44,6 +52,15 @@ Cover:
   square root of the trials, so it's multiplied by √(N / the trials handed out).
 - With no upper end, or no results, that distance counts as a whole surge, and as at least a bed
   more than `cover_margin`.
+
+The limit on cases:
+- Each scenario has the whole of `--max-cases` to itself. It stops at the first N, from 30 on, at
+  which trials 1 to N have followed that many cases or more.
+- A row that's tight at that N is "settled". One that isn't is "out of trials" if N is also
+  `--max-trials`, and otherwise "out of cases".
+- Once a scenario has handed out 30 trials, and the saved progress of all that it has handed out
+  reaches the limit, it hands out no new one, since none could count. Those that are out carry on
+  until it stops.
 
 The rest:
 - The margin is 1.96 standard errors, rounded up to a hundredth. Its made-up busy trial lies
