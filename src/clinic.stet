@@ -96,10 +96,27 @@ pub spec fn true_beds(model: Model, number: Int) -> Int {
   final_peak(model, Outbreak.start(model, number))
 }
 
+spec fn final_followed(model: Model, outbreak: Outbreak) -> Int {
+  decreases max_population - outbreak.followed
+  claim result >= outbreak.followed
+
+  if outbreak.sick == 0 {
+    outbreak.followed
+  } else {
+    final_followed(model, outbreak.after_next_case(model))
+  }
+}
+
+// How many cases it follows on the way.
+pub spec fn true_cases(model: Model, number: Int) -> Int {
+  final_followed(model, Outbreak.start(model, number))
+}
+
 // A trial at any stage. A copy is a complete checkpoint, which any worker can resume.
 pub type Trial { pub readonly model: Model, pub readonly number: Int, outbreak: Outbreak }
   // However it was paused and copied, it is still on its way to the same result.
   claim final_peak(@model, @outbreak) == true_beds(@model, @number)
+  claim final_followed(@model, @outbreak) == true_cases(@model, @number)
 
 pub fn Trial.start(model: Model, number: Int) -> Trial {
   claim result.model == model and result.number == number
@@ -107,7 +124,13 @@ pub fn Trial.start(model: Model, number: Int) -> Trial {
   Trial { model, number, outbreak: Outbreak.start(model, number) }
 }
 
-pub fn Trial.steps(self) -> People { @outbreak.followed }
+// The cases that it has followed so far.
+pub fn Trial.steps(self) -> People {
+  claim result <= true_cases(@model, @number)
+  claim if @is_finished() { result == true_cases(@model, @number) }
+
+  @outbreak.followed
+}
 
 pub fn Trial.is_finished(self) -> Bool { @outbreak.sick == 0 }
 

@@ -1,8 +1,9 @@
 import ./exact { true_mean }
 import ./helpers { beds_of, finished_trial, tiny, village }
 
-// The model again, a week at a time and with no way to pause.
-fn plain_beds(model: Model, number: Int) -> Int {
+// The model again, a week at a time and with no way to pause. Returns the beds, and how many fell
+// ill.
+fn plain_trial(model: Model, number: Int) -> (Int, Int) {
   var rng = random.stream(model.seed, number)
   var healthy = model.population - model.first_cases, cases = Int(model.first_cases), busiest = 0
   while cases > 0 {
@@ -23,7 +24,7 @@ fn plain_beds(model: Model, number: Int) -> Int {
     cases = new_cases
   }
 
-  busiest
+  (busiest, model.population - healthy)
 }
 
 test "a trial gives the plain model's result, wherever it pauses" (
@@ -37,7 +38,8 @@ test "a trial gives the plain model's result, wherever it pauses" (
   var trial = Trial.start(model, number)
   for steps in pauses { trial.advance(steps) }
   trial.advance(300)
-  expect trial.beds() == plain_beds(model, number)
+  (beds, cases) = plain_trial(model, number)
+  expect trial.beds() == beds and trial.steps() == cases
 }
 
 test "an unfinished trial has no result" {

@@ -26,6 +26,8 @@ pub fn beds_of(model: Model, number: Int) -> People {
   finished_trial(model, number).beds() else panic("nobody falls ill twice")
 }
 
+pub fn cases_of(model: Model, number: Int) -> Int { finished_trial(model, number).steps() }
+
 pub fn village_scenario(margin: Margin, max_trials: MaxTrials = 1000) -> Scenario {
   Scenario { name: "village", model: village, margin, max_trials }
 }

@@ -1,10 +1,15 @@
 // One scenario's results. They may arrive in any order and any number of times, but they count
 // strictly by trial number, and the stopping rule is asked after each one.
-import ./clinic { People, Trial, true_beds }
+import ./clinic { Model, People, Trial, true_beds, true_cases }
 import ./cover { Range, Ranking }
 import ./stopping { Scenario, Tally, Verdict, is_precise }
 
 pub spec fn sum_of_squares(results: [People]) -> Int { results.sum(beds => beds * beds) }
+
+// How many cases trials 1 to this one follow in all.
+pub spec fn cases_up_to(model: Model, last: Int) -> Int {
+  if last <= 0 { 0 } else { cases_up_to(model, last - 1) + true_cases(model, last) }
+}
 
 // All that the scenario asks for is tight, in these same results.
 pub spec fn is_settled(scenario: Scenario, results: [People]) -> Bool {
@@ -16,17 +21,26 @@ pub spec fn is_enough(scenario: Scenario, results: [People]) -> Bool {
   results.size >= scenario.max_trials or is_settled(scenario, results)
 }
 
+data Finished { beds: People, cases: People }
+
 pub type Series {
   pub readonly scenario: Scenario,
   pub readonly results: List<People> = [],  // of trials 1, 2, 3 and so on
   pub readonly tally: Tally = Tally(),
+  pub readonly cases: Int = 0,        // that those trials followed
   pub readonly range: Range? = none,  // of the results, if there are any and cover is wanted
   ranking: Ranking = Ranking(),       // likewise
-  early: Map<Int, People> = Map(),    // by trial number, waiting for an earlier trial
+  early: Map<Int, Finished> = Map(),  // by trial number, waiting for an earlier trial
 }
   // The results are those of an unbroken run of trials, from the first.
   claim every at, beds in @results { beds == true_beds(@scenario.model, at + 1) }
-  claim every number, beds in @early { beds == true_beds(@scenario.model, number) }
+  claim every number, finished in @early {
+    finished.beds == true_beds(@scenario.model, number)
+      and finished.cases == true_cases(@scenario.model, number)
+  }
+
+  // The cases are those of the same trials, once each.
+  claim @cases == cases_up_to(@scenario.model, @results.size)
 
   // The tally has those results and no others.
   claim @tally.count == @results.size
@@ -77,16 +91,21 @@ pub fn Series.record(edit self, trial: Trial) {
   }
 
   if not @needs(trial.number) { return }
-  @early[trial.number] = trial.beds() else panic("the trial is finished")
+  @early[trial.number] = Finished {
+    beds: trial.beds() else panic("the trial is finished"),
+    cases: trial.steps(),
+  }
+
   while @tally.verdict(@scenario, @range) is none {
     invariant every number: Int {
       (number > @results.size and not @early.has(number))
         == ((old self).needs(number) and number != trial.number)
     }
 
-    beds = @early.swap_remove(@results.size + 1) else break
+    Finished { beds, cases } = @early.swap_remove(@results.size + 1) else break
     @results.push(beds)
     @tally = @tally.plus(beds)
+    @cases += cases
     if @scenario.cover is some(wanted) {
       @ranking.add(beds)
       @range = @ranking.range(wanted.percent)

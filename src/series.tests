@@ -1,8 +1,8 @@
 import ./clinic { Model }
 import ./exact { truly_enough }
 import ./helpers {
-  beds_of, finished_trial, range_by_hand, range_only, results_alone, village, village_scenario,
-  with_cover,
+  beds_of, cases_of, finished_trial, range_by_hand, range_only, results_alone, village,
+  village_scenario, with_cover,
 }
 
 fn Series.finish(edit self, number: Int) { @record(finished_trial(village, number)) }
@@ -15,6 +15,15 @@ test "a result doesn't count until every earlier one has" {
 
   series.finish(1)
   expect series.results == [beds_of(village, 1), beds_of(village, 2), beds_of(village, 3)]
+}
+
+test "a trial's cases count once, and only when its result does" {
+  var series = Series(village_scenario(1))
+  for number in [2, 4, 2] { series.finish(number) }
+  expect series.cases == 0
+
+  for number in [1, 1, 2] { series.finish(number) }
+  expect series.cases == cases_of(village, 1) + cases_of(village, 2)
 }
 
 test "order and repeats don't change where it stops" (first_to_arrive: List<u8>) {
