@@ -58,6 +58,18 @@ test "whatever the cluster, N and the range are a lone runner's" (setup: SmallSe
   }
 }
 
+type FewCases = Int where 1 <= it <= 3000
+
+test "whatever the cluster, a limit on cases stops each row where it would a lone runner" (
+  setup: SmallSetup,
+  seed: Int,
+  max_cases: FewCases,
+) {
+  set_time_limit(120s)
+  scenarios = three_scenarios(seed).map(scenario => Scenario { ..scenario, max_cases })
+  expect_lone_runners_results(scenarios, setup)
+}
+
 test "it finishes on the worst network, whose delays are far longer than a lease" {
   faults = Faults { loss_percent: 90, repeat_percent: 100, max_delay: 1000 }
   expect_lone_runners_results(three_scenarios(1), Setup { ..ordinary, faults })

@@ -67,15 +67,18 @@ fn is_covered_by_hand(scenario: Scenario, results: [People]) -> Bool {
 
 // What one person would get by running trials 1, 2, 3 and so on until the rule says to stop.
 pub fn results_alone(scenario: Scenario) -> List<People> {
-  var results = List<People>(), tally = Tally()
+  var results = List<People>(), tally = Tally(), cases = 0
   while results.size < scenario.max_trials {
+    if results.size >= 30 and scenario.max_cases is some(limit) and cases >= limit { break }
     if results.size >= 30
         and is_mean_tight(scenario, tally)
         and is_covered_by_hand(scenario, results) {
       break
     }
 
-    beds = beds_of(scenario.model, results.size + 1)
+    trial = finished_trial(scenario.model, results.size + 1)
+    beds = trial.beds() else panic("nobody falls ill twice")
+    cases += trial.steps()
     results.push(beds)
     tally = tally.plus(beds)
   }

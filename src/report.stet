@@ -12,6 +12,7 @@ import ./stopping { Scenario, Verdict }
 table outcome(verdict: Verdict) -> Str {
   :settled       => "settled"
   :out_of_trials => "out of trials"
+  :out_of_cases  => "out of cases"
 }
 
 table alignment(column: Str) -> unicode.Align {

@@ -18,7 +18,9 @@ pub spec fn is_settled(scenario: Scenario, results: [People]) -> Bool {
 }
 
 pub spec fn is_enough(scenario: Scenario, results: [People]) -> Bool {
-  results.size >= scenario.max_trials or is_settled(scenario, results)
+  results.size >= scenario.max_trials
+    or is_settled(scenario, results)
+    or stopping.is_spent(scenario, results.size, cases_up_to(scenario.model, results.size))
 }
 
 data Finished { beds: People, cases: People }
@@ -71,7 +73,7 @@ pub fn Series.verdict(self) -> Verdict? {
   claim (result == :settled) == is_settled(@scenario, @results)
   claim if result == :settled { stopping.is_covered(@scenario, @range) }
 
-  @tally.verdict(@scenario, @range)
+  @tally.verdict(@scenario, @range, @cases)
 }
 
 pub fn Series.has_stopped(self) -> Bool { @verdict() is not none }
@@ -96,7 +98,7 @@ pub fn Series.record(edit self, trial: Trial) {
     cases: trial.steps(),
   }
 
-  while @tally.verdict(@scenario, @range) is none {
+  while @tally.verdict(@scenario, @range, @cases) is none {
     invariant every number: Int {
       (number > @results.size and not @early.has(number))
         == ((old self).needs(number) and number != trial.number)

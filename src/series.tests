@@ -35,6 +35,21 @@ test "order and repeats don't change where it stops" (first_to_arrive: List<u8>)
   expect series.results == results_alone(scenario)
 }
 
+// Without a limit, these village trials settle after 2,715 cases.
+type FewCases = Int where 1 <= it <= 3000
+
+test "order and repeats don't change where it runs out of cases" (
+  first_to_arrive: List<u8>,
+  max_cases: FewCases,
+) {
+  scenario = Scenario { ..village_scenario(0.5, each(50, 100)), max_cases }
+  var series = Series(scenario)
+  for number in first_to_arrive { series.finish(number) }
+  for number in reverse 1..101 { series.finish(number) }
+  expect series.has_stopped()
+  expect series.results == results_alone(scenario)
+}
+
 test "quick trials don't crowd out slow ones, as they would in a plain average" {
   scenario = village_scenario(0.5)
   var trials = List.filled_by(500, at => finished_trial(village, at + 1))

@@ -1,5 +1,5 @@
-// When a scenario has had enough trials. The rule sees only the results, and uses whole numbers so
-// that no rounding can move the stopping point.
+// When a scenario has had enough trials. The rule sees only the results of trials 1 to N and the
+// cases that they followed, and uses whole numbers so that no rounding can move the stopping point.
 import ./clinic { Hundredths, Model, People }
 import ./cover { Cover, Range }
 
@@ -14,6 +14,7 @@ const z_hundredths = 196
 
 pub type TrialCount = Int where 0 <= it <= trial_limit
 pub type MaxTrials = Int where min_trials <= it <= trial_limit, "has to be from 30 to 1,000,000"
+pub type MaxCases = Int where 1 <= it <= 1_000_000_000_000, "has to be from 1 to 1,000,000,000,000"
 pub type Margin = Hundredths where 0.01 <= it <= 1_000_000, "has to be from 0.01 to 1,000,000"
 
 // What to estimate, and how closely.
@@ -23,10 +24,16 @@ pub data Scenario {
   margin: Margin?,  // none if it doesn't wait for its mean
   cover: Cover? = none,
   max_trials: MaxTrials,
+  max_cases: MaxCases? = none,
 } where margin is not none or cover is not none
 
+// Whether this many trials, which have followed this many cases, use up the limit on cases.
+pub fn Scenario.is_out_of_cases(self, trials: TrialCount, cases: Int) -> Bool {
+  trials >= min_trials and @max_cases is some(limit) and cases >= limit
+}
+
 // Why a scenario stopped.
-pub type Verdict = settled | out_of_trials
+pub type Verdict = settled | out_of_trials | out_of_cases
 
 // The sums of some trials' results.
 pub type Tally {
@@ -82,22 +89,33 @@ pub spec fn is_covered(scenario: Scenario, range: Range?) -> Bool {
     and high - enough <= wanted.margin
 }
 
+// There's a limit on cases, and it's reached, but not before the first 30 trials are done.
+pub spec fn is_spent(scenario: Scenario, count: Int, cases: Int) -> Bool {
+  limit = scenario.max_cases else return false
+  count >= 30 and cases >= limit
+}
+
 fn Tally.is_tight(self, model: Model, wanted: Margin) -> Bool {
   margin = i128(wanted.units)
   z_hundredths * z_hundredths * @scatter(model) <= margin * margin * @divisor()
 }
 
 // Returns none if the scenario needs more trials. `range` is that of the same trials, if the
-// scenario asks for cover and has any.
-pub fn Tally.verdict(self, scenario: Scenario, range: Range? = none) -> Verdict? {
+// scenario asks for cover and has any, and `cases` is how many they followed.
+pub fn Tally.verdict(self, scenario: Scenario, range: Range? = none, cases: Int = 0) -> Verdict? {
   claim (result == :settled)
     == (is_precise(scenario, @count, @total, @squares) and is_covered(scenario, range))
-  claim (result is none) == (result != :settled and @count < scenario.max_trials)
+  claim (result == :out_of_trials) == (result != :settled and @count >= scenario.max_trials)
+  claim (result is none)
+    == (result != :settled
+      and @count < scenario.max_trials
+      and not is_spent(scenario, @count, cases))
 
   waits_for_mean = scenario.margin is some(margin) and not @is_tight(scenario.model, margin)
   waits_for_range = scenario.cover is some(wanted) and range?.is_tight(wanted.margin) != true
   if @count >= min_trials and not waits_for_mean and not waits_for_range { return :settled }
-  if @count >= scenario.max_trials { :out_of_trials } else { none }
+  if @count >= scenario.max_trials { return :out_of_trials }
+  if scenario.is_out_of_cases(@count, cases) { :out_of_cases } else { none }
 }
 
 pub fn Tally.mean(self) -> Hundredths {
@@ -122,8 +140,8 @@ pub fn Tally.margin(self, model: Model) -> Hundredths {
 }
 
 // Nobody is told that an estimate has settled, and shown a margin wider than they asked for.
-pub proof fn settled_is_tight(tally: Tally, scenario: Scenario, range: Range?) {
-  require tally.verdict(scenario, range) == :settled
+pub proof fn settled_is_tight(tally: Tally, scenario: Scenario, range: Range?, cases: Int) {
+  require tally.verdict(scenario, range, cases) == :settled
   claim if scenario.margin is some(wanted) { tally.margin(scenario.model) <= wanted }
   claim is_covered(scenario, range)
 
@@ -139,9 +157,10 @@ proof fn wider_is_within(model: Model, margin: Int, wider: Int, tally: Tally) {
   }
 }
 
-// An estimate that ran out of trials is shown a margin or a range that's wider than was asked for.
-pub proof fn out_of_trials_is_loose(tally: Tally, scenario: Scenario, range: Range?) {
-  require tally.verdict(scenario, range) == :out_of_trials
+// An estimate that ran out of trials or cases is shown a margin or a range that's wider than was
+// asked for.
+pub proof fn cut_short_is_loose(tally: Tally, scenario: Scenario, range: Range?, cases: Int) {
+  require tally.verdict(scenario, range, cases) is some(:out_of_trials | :out_of_cases)
   claim (scenario.margin is some(wanted) and tally.margin(scenario.model) > wanted)
     or not is_covered(scenario, range)
 }

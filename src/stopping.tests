@@ -45,6 +45,19 @@ test "the last trial allowed stops a scenario, and may still settle it" {
   expect repeated(0, 295).verdict(village_scenario(0.1, 295)) == :settled
 }
 
+test "the limit on cases stops a scenario from its 30th trial on, if nothing else does" {
+  scenario = Scenario { ..village_scenario(0.1, 400), max_cases: 500 }
+  expect repeated(0, 30).verdict(scenario, cases: 499) is none
+
+  cases = each(500, 501, 1_000_000_000_000)
+  expect repeated(0, 29).verdict(scenario, cases: cases) is none
+  expect repeated(0, 30).verdict(scenario, cases: cases) == :out_of_cases
+  expect repeated(0, 295).verdict(scenario, cases: cases) == :settled
+  expect repeated(0, 40).verdict(Scenario { ..scenario, max_trials: 40 }, cases: cases)
+    == :out_of_trials
+  expect repeated(0, 30).verdict(village_scenario(0.1), cases: cases) is none
+}
+
 test "with cover, the mean and the range both have to be tight, from the 30th trial on" {
   scenario = with_cover(village_scenario(0.1, 400), 75, 1)
   tight = Range { low: 3, enough: 4, high: 5 }
