@@ -8,18 +8,22 @@ import ./coordinator { Batch }
 import ./network { Delay, Faults, LossPercent }
 import ./report
 import ./scenario_file
-import ./stopping { MaxTrials, Scenario }
+import ./stopping { MaxCases, MaxTrials, Scenario }
 
 const exit_loose = 1
 const exit_bad_input = 2
 const exit_output_lost = 3
 
 // Estimates the demand for clinic beds in each scenario of a CSV file, on a simulated cluster.
-// Only the file, --seed and --max-trials can change an estimate.
+// Only the file, --seed, --max-trials and --max-cases can change an estimate.
+// With --max-cases, a scenario that's still loose stops as "out of cases" once the trials behind
+// its estimate have followed LIMIT cases or more. It always gets its first 30 trials.
+// A billion cases take roughly a minute, so --max-cases 1000000000 allows about that for each row.
 data Options {
   file: cli.FileOrDash,             // the scenarios, or - for standard input
   seed: Int = 1,                    // chooses the trials' random numbers
   max_trials: MaxTrials = 100_000,  // the most trials for one scenario
+  max_cases: MaxCases?,             // the limit on cases for one scenario (none by default)
   workers: WorkerCount = 8,         // how many workers there are
   slowest: Speed = 20,              // the first worker's speed, in cases a tick
   fastest: Speed = 200,             // the last worker's speed
@@ -34,7 +38,7 @@ data Options {
   trace: Bool,                      // print each event to standard error
 } where slowest <= fastest, "--slowest is above --fastest"
 
-Options is cli.Cli { file as "FILE" }
+Options is cli.Cli { file as "FILE", max_cases as "--max-cases LIMIT" }
 
 fn Options.setup(self) -> Setup {
   Setup {
@@ -51,7 +55,7 @@ fn Options.setup(self) -> Setup {
 
 fn read_scenarios(options: Options) -> List<Scenario> {
   bytes = io.reader_or_stdin(options.file.path()).read_all()
-  scenario_file.parse(bytes, options.seed, options.max_trials)
+  scenario_file.parse(bytes, options.seed, options.max_trials, options.max_cases)
 }
 
 fn main() -> u8 {

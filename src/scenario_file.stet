@@ -3,7 +3,7 @@ import csv
 import unicode
 import ./clinic { Model, People, Percent, Spread }
 import ./cover { Cover, CoverPercent }
-import ./stopping { Margin, MaxTrials, Scenario }
+import ./stopping { Margin, MaxCases, MaxTrials, Scenario }
 
 // What a reader sees of a name in the table of estimates, where nothing else tells two rows apart.
 fn appearance(name: Str) -> Text {
@@ -50,7 +50,12 @@ pub Problem is Shown {
 }
 
 // Every scenario gets the same seed, so its estimate doesn't depend on its place in the file.
-pub fn parse(bytes: [u8], seed: Int, max_trials: MaxTrials) -> List<Scenario> {
+pub fn parse(
+  bytes: [u8],
+  seed: Int,
+  max_trials: MaxTrials,
+  max_cases: MaxCases? = none,
+) -> List<Scenario> {
   text = bytes.utf8() else fail Problem.not_utf8
   options = csv.RecordOptions { allow_missing: ["cover_percent", "cover_margin"], trim_cells: true }
   rows = csv.decode<Row>(text, ',', options)
@@ -61,10 +66,10 @@ pub fn parse(bytes: [u8], seed: Int, max_trials: MaxTrials) -> List<Scenario> {
     if not names.add(appearance(row.name)) { fail Problem.repeated_name(row.name) }
   }
 
-  rows.map(row => row.scenario(seed, max_trials))
+  rows.map(row => row.scenario(seed, max_trials, max_cases))
 }
 
-fn Row.scenario(self, seed: Int, max_trials: MaxTrials) -> Scenario {
+fn Row.scenario(self, seed: Int, max_trials: MaxTrials, max_cases: MaxCases?) -> Scenario {
   model = Model {
     population: @population,
     first_cases: @first_cases,
@@ -73,7 +78,7 @@ fn Row.scenario(self, seed: Int, max_trials: MaxTrials) -> Scenario {
     seed,
   }
 
-  Scenario { name: @name, model, margin: @margin, cover: @cover(), max_trials }
+  Scenario { name: @name, model, margin: @margin, cover: @cover(), max_trials, max_cases }
 }
 
 fn Row.cover(self) -> Cover? {
