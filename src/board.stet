@@ -1,6 +1,6 @@
 // The coordinator's record of one scenario: its results so far, and the trials that are still open.
 import ./clinic { Trial }
-import ./series { Series }
+import ./series { Series, cases_up_to }
 import ./stopping { Looseness, Scenario, TrialCount }
 
 // How many trials may be out before any result has counted.
@@ -10,6 +10,7 @@ pub type Board {
   pub readonly series: Series,
   pub readonly issued: TrialCount = 0,         // trials 1 to this one have been handed out
   pub readonly open: Map<Int, Trial> = Map(),  // as last saved, by trial number
+  pub readonly followed: Int = 0,              // the cases in all trials handed out, as last saved
 }
   // No trial is forgotten: each one that was handed out stays open for as long as it's needed.
   claim every number: Int {
@@ -22,6 +23,11 @@ pub type Board {
   claim every number, saved in @open {
     saved.number == number and saved.model == @series.scenario.model
   }
+
+  // No case is counted twice, however many workers report it.
+  claim @series.has_stopped()
+    or @followed + @open.values().sum(saved => saved.cases_left())
+      == cases_up_to(@series.scenario.model, @issued)
 
   // Saved progress never goes backward.
   claim every method {
@@ -47,18 +53,21 @@ pub fn Board.new(scenario: Scenario) -> Board {
 }
 
 // The trials may run ahead of the unbroken run by its own length, plus a start. So however many
-// workers are idle, not much more than half of them are wasted when it stops.
+// workers are idle, not much more than half of them are wasted when it stops. Once those that
+// were handed out have used up the limit on cases, a later one couldn't count.
 pub fn Board.can_issue(self) -> Bool {
   // A scenario never stalls: until it stops, it has a trial open or room for a new one.
   claim result or @series.has_stopped() or @open.has(@series.results.size + 1)
   claim result
     == (not @series.has_stopped()
-      and @issued < min(@series.scenario.max_trials, 2 * @series.results.size + 60))
+      and @issued < min(@series.scenario.max_trials, 2 * @series.results.size + 60)
+      and not stopping.is_spent(@series.scenario, @issued, @followed))
   claim if @series.has_stopped() { not result }
 
   @series.needs(@issued + 1)
     and @issued < @series.scenario.max_trials
     and @issued < 2 * @series.results.size + first_lead
+    and not @series.scenario.is_out_of_cases(@issued, @followed)
 }
 
 // Trials that are still out count too, or every idle worker would rush to the same scenario.
@@ -91,6 +100,7 @@ pub fn Board.save(edit self, trial: Trial) {
   }
 
   edit saved = @open.get(trial.number) else return
+  @followed += max(trial.steps() - saved.steps(), 0)
   if trial.is_finished() {
     @open.swap_remove(trial.number)
     @series.record(trial)

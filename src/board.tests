@@ -2,8 +2,12 @@ import ./helpers { stricken, trial_after, village_scenario }
 import ./stopping
 
 // Trials 1 to `issued` are out, and the scenario settles at its 30th.
-fn board_with(issued: Int, max_trials: stopping.MaxTrials = 1000) -> Board {
-  var board = Board(Scenario { ..village_scenario(100, max_trials), model: stricken })
+fn board_with(
+  issued: Int,
+  max_trials: stopping.MaxTrials = 1000,
+  max_cases: stopping.MaxCases? = none,
+) -> Board {
+  var board = Board(Scenario { ..village_scenario(100, max_trials), model: stricken, max_cases })
   for number in 1..=issued { expect board.issue().number == number }
   board
 }
@@ -41,6 +45,23 @@ test "trials run only so far ahead of a slow one" {
 test "no more than the most trials allowed are handed out" {
   expect board_with(29, max_trials: 30).can_issue()
   expect not board_with(30, max_trials: 30).can_issue()
+}
+
+test "no new trial goes out once the saved cases reach the limit, counting each once" {
+  var board = board_with(30, max_cases: 100)
+  for steps in [20, 60, 60] { board.save(trial_after(Size(steps), 5)) }
+  for steps in [30, 10, 39, 39] { board.save(trial_after(Size(steps), 9)) }
+  expect board.followed == 99 and board.can_issue()
+
+  // The trials that are out are still waited for.
+  board.save(trial_after(40, 9))
+  expect not board.can_issue() and not board.series.has_stopped() and board.open.size == 29
+}
+
+test "the first 30 trials go out, however small the limit on cases" {
+  var board = board_with(29, max_cases: 1)
+  board.save(trial_after(60, 1))
+  expect board.issue().number == 30 and not board.can_issue()
 }
 
 test "stopping calls off the trials that are still out" {

@@ -132,6 +132,8 @@ pub fn Trial.steps(self) -> People {
   @outbreak.followed
 }
 
+pub spec fn Trial.cases_left(self) -> Int { true_cases(@model, @number) - @steps() }
+
 pub fn Trial.is_finished(self) -> Bool { @outbreak.sick == 0 }
 
 // The result, or none if there is still work to do.

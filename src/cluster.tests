@@ -70,6 +70,18 @@ test "whatever the cluster, a limit on cases stops each row where it would a lon
   expect_lone_runners_results(scenarios, setup)
 }
 
+test "a scenario gets no new trial once its finished ones have followed the limit" (seed: Int) {
+  // The first worker is slow, so the others finish many trials ahead of their turn.
+  scenario = Scenario { ..village_scenario(0.01), max_cases: 3000 }
+  var cases = 0
+  _ = run([scenario], Setup { ..ordinary, seed }, (_, event) => {
+    if event is :finished(_, job) { cases += job.trial.steps() }
+    if event is :issued(_, _) { expect cases < 3000 }
+  })
+
+  expect cases >= 3000
+}
+
 test "it finishes on the worst network, whose delays are far longer than a lease" {
   faults = Faults { loss_percent: 90, repeat_percent: 100, max_delay: 1000 }
   expect_lone_runners_results(three_scenarios(1), Setup { ..ordinary, faults })
