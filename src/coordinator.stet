@@ -152,11 +152,22 @@ pub fn Coordinator.receive(edit self, now: Tick, status: Status) -> Orders {
   }
 
   worker = status.worker
-  for job in status.jobs { @save(worker, job) }
+  for done, job in status.jobs {
+    invariant @carries_on_from(old self)
+    invariant every earlier in status.jobs[..done] {
+      if is_open(old @boards, earlier.id()) { has_saved(@boards, earlier) }
+    }
+
+    @save(worker, job)
+  }
 
   var jobs = @jobs_held_by(worker)
   while jobs.size < @batch {
     invariant @carries_on_from(old self)
+    invariant every job in status.jobs {
+      if is_open(old @boards, job.id()) { has_saved(@boards, job) }
+    }
+
     invariant every job in jobs { is_as_saved(@boards, job) }
     invariant if @has_waiting_trial() {
       every at, board in @boards { board.issued == (old @boards)[at].issued }

@@ -121,3 +121,37 @@ pub proof fn arrival_order_is_ignored(a: Series, b: Series) {
   claim a.results == b.results and a.tally == b.tally and a.verdict() == b.verdict()
   claim a.range == b.range
 }
+
+// A row is out of cases only if its own trials have followed at least the limit, and something that
+// it asked for is still loose. It has had its first 30 trials, and no trial after the one that
+// reached the limit.
+pub proof fn out_of_cases_is_earned(series: Series) {
+  require series.verdict() == :out_of_cases
+
+  spec scenario = series.scenario
+  spec trials = series.results.size
+  claim 30 <= trials < scenario.max_trials
+  claim scenario.max_cases is some(limit)
+    and cases_up_to(scenario.model, trials) >= limit
+    and (trials == 30 or cases_up_to(scenario.model, trials - 1) < limit)
+  claim (scenario.margin is some(wanted) and series.tally.margin(scenario.model) > wanted)
+    or (scenario.cover is some(wanted) and not cover.is_met(wanted, series.results))
+
+  stopping.cut_short_is_loose(series.tally, scenario, series.range, series.cases)
+}
+
+// A limit on cases can only cut a row short, and then the row says so. Any other row is just what
+// it would be without one.
+pub proof fn limit_only_cuts_short(limited: Series, free: Series) {
+  require free.scenario == Scenario { ..limited.scenario, max_cases: none }
+  require limited.has_stopped(), free.has_stopped()
+  claim if limited.verdict() == :out_of_cases {
+    limited.results.size < free.results.size
+      and limited.results == free.results[..limited.results.size]
+  } else {
+    limited.results == free.results
+      and limited.tally == free.tally
+      and limited.range == free.range
+      and limited.verdict() == free.verdict()
+  }
+}
