@@ -21,8 +21,8 @@ options. Try these:
     tmp/forecast scenarios.csv --trace    # who is given, finishes and inherits each trial
     tmp/forecast scenarios.csv --list     # each trial behind the estimates, as CSV
 
-The exit code is 0 if every scenario settled, 1 if one reached `--max-trials` first, 2 for bad
-input, and 3 if the output couldn't be written.
+The exit code is 0 if every scenario settled, 1 if one reached `--max-trials` or `--max-cases`
+first, 2 for bad input, and 3 if the output couldn't be written.
 
 ## Scenarios
 
@@ -81,6 +81,40 @@ These counts are for the seeds 1 to 1,000, and aren't limits.
 runs missed the truth. The small towns' truths are worked out from the model's probabilities, and
 the others from a million trials.
 
+## Limiting the work
+
+Trials differ a lot in cost. One of `village` below follows about 30 cases, and one of `city` about
+580,000, so no `--max-trials` suits both. `--max-cases LIMIT` limits the cases instead, and each
+scenario has the whole limit to itself. It's a whole number from 1 to 1,000,000,000,000, and there's
+no limit without it.
+
+    name,population,first_cases,spread,admitted_percent,margin
+    city,1000000,10,1.5,5,5
+    village,60,1,1.8,25,0.5
+
+    tmp/forecast towns.csv --max-cases 100000000
+
+    scenario     beds  margin  wanted  trials  outcome
+    city      3149.23  571.50    5.00   1-172  out of cases
+    village      2.42    0.50    0.50    1-83  settled
+
+`city` stopped at trial 172, which took its total to the limit, and it shows its real figures. A
+scenario always gets its first 30 trials, however small the limit. A row that's tight when it stops
+is still `settled`, and one that isn't, and reaches both limits at once, is `out of trials`.
+
+**A billion cases take roughly a minute** on the default cluster, for each row that uses them. We
+measured 53 seconds, and 5 for the example. The cluster is simulated on one core, so more workers
+don't shorten that. Very slow workers, hundreds of idle ones or heavy faults can make it many times
+longer.
+
+- **The cluster may follow more cases than the limit.** Only trials 1 to N count, once each, so that
+  the cluster can't change a row. Trials that ran ahead and weren't needed are extra, and so is work
+  that's redone after a crash. No trial after the 30th is handed out once the saved work reaches the
+  limit.
+- **A row that's out of cases can lean high,** since the trial that reaches the limit tends to be a
+  busy one. That shows when there are few trials, and a few of them have most of the cases:
+  `rare,2000,1,1.05,50,0.01` with a limit of 3,000 was about 5% high, on average over 3,000 seeds.
+
 ## How far to trust a margin
 
 A margin is worked out as a 95% margin, but how often it holds the truth depends on the scenario.
@@ -124,11 +158,12 @@ limits.
 
 The estimates:
 
-- A trial that's paused, copied and resumed gives the result that it would have given in one go.
+- A trial that's paused, copied and resumed gives the result that it would have given in one go,
+  and follows the same number of cases.
 - An estimate's results are those of trials 1 to N, where N is the first point at which the stopping
-  rule is met. So two finished runs of a scenario, with the same `--seed` and `--max-trials`, have
-  the same results, the same beds that are enough and the same range, whatever the workers and the
-  network did.
+  rule is met. So two finished runs of a scenario, with the same `--seed`, `--max-trials` and
+  `--max-cases`, have the same results, the same beds that are enough, the same range and the same
+  outcome, whatever the workers and the network did.
 - A run that finishes has such an estimate for every scenario that it was given.
 - The mean is that of those results, to the nearest hundredth. The margin is the rule's margin,
   rounded up to a hundredth, and is never 0.00 unless nobody can need a bed.
@@ -136,7 +171,11 @@ The estimates:
   and they lie within the range. The range's ends are the ones that sorting those results would give.
 - An estimate counts as settled just when it has at least 30 trials, its margin is within any that
   was wanted, and any range has both ends within `cover_margin` of enough. One that ran out of
-  trials has a margin or a range that isn't.
+  trials or cases has a margin or a range that isn't.
+- One that's out of cases has at least 30 trials and fewer than `--max-trials`, and they followed at
+  least `--max-cases` cases. It stopped at the first trial, from the 30th on, at which they had.
+- Any other estimate has the results, the range and the outcome that it would have without
+  `--max-cases`. One that's out of cases has the first of those results.
 
 These stop at the numbers. Putting them in the table and the list is only tested.
 
@@ -155,7 +194,8 @@ The coordinator, whatever crashes and whichever messages arrive:
 - A new trial goes to the loosest scenario that has room, and a tie to the earlier one. How loose a
   scenario is, is only tested.
 - A scenario has room just when it hasn't stopped, and has handed out fewer trials than both
-  `--max-trials` and 2N + 60. One that hasn't stopped always has a trial open or room for one.
+  `--max-trials` and 2N + 60, unless it has handed out 30 or more whose saved cases reach
+  `--max-cases`. One that hasn't stopped always has a trial open or room for one.
 
 ## What's only tested
 
@@ -167,6 +207,8 @@ The coordinator, whatever crashes and whichever messages arrive:
   trials of the same number are inherited.
 - How loose a scenario is, against a textbook's formula that counts the trials that are still out,
   and the measure for a range in NOTES.md.
+- That `--max-cases` counts the cases that the trace shows. How long they take, and how far a row
+  that's out of cases leans, were measured by hand.
 - That the outbreak follows the model, against a plain version and against exact means.
 - How often a margin or a range holds the truth. slow/margins.sh and slow/ranges.sh check the tables
   above, and the ordinary tests check three of their rows.
