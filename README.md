@@ -160,51 +160,54 @@ The estimates:
 
 - A trial that's paused, copied and resumed gives the result that it would have given in one go,
   and follows the same number of cases.
-- An estimate's results are those of trials 1 to N, where N is the first point at which the stopping
-  rule is met. So two finished runs of a scenario, with the same `--seed`, `--max-trials` and
-  `--max-cases`, have the same results, the same beds that are enough, the same range and the same
-  outcome, whatever the workers and the network did.
-- A run that finishes has such an estimate for every scenario that it was given.
-- The mean is that of those results, to the nearest hundredth. The margin is the rule's margin,
-  rounded up to a hundredth, and is never 0.00 unless nobody can need a bed.
+- An estimate's results are those of trials 1 to N, where N is the first trial at which it's settled,
+  out of trials or out of cases. A run that finishes has such an estimate for every scenario.
+- The workers and the network can't change an estimate. Two finished runs of a scenario, with the
+  same `--seed`, `--max-trials` and `--max-cases`, have the same results, figures and outcome.
+- The mean is that of those results, to the nearest hundredth. The margin is 1.96 standard errors,
+  allowing for the one made-up trial, and rounded up to a hundredth. It's never 0.00 unless nobody
+  can need a bed.
 - The beds called enough are the fewest that suffice in at least `cover_percent` of those results,
   and they lie within the range. The range's ends are the ones that sorting those results would give.
-- An estimate counts as settled just when it has at least 30 trials, its margin is within any that
-  was wanted, and any range has both ends within `cover_margin` of enough. One that ran out of
-  trials or cases has a margin or a range that isn't.
+- An estimate is settled exactly when it has at least 30 trials and all that it asked for is tight:
+  its margin is within the one wanted, and both ends of its range are within `cover_margin` of
+  enough. One that's out of trials or cases has a margin or a range that's still too wide.
 - One that's out of cases has at least 30 trials and fewer than `--max-trials`, and they followed at
-  least `--max-cases` cases. It stopped at the first trial, from the 30th on, at which they had.
-- Any other estimate has the results, the range and the outcome that it would have without
-  `--max-cases`. One that's out of cases has the first of those results.
+  least `--max-cases` cases. It stopped at the first trial, from the 30th on, at which the total had
+  reached that limit. Its results are the first N of those that it would have had without the limit.
+- Any other estimate is just what it would be without `--max-cases`.
 
-These stop at the numbers. Putting them in the table and the list is only tested.
+These proofs start from the scenarios as they were read, and end at the numbers. Reading the file
+and the options, and printing the table and the list, are only tested.
 
 The coordinator, whatever crashes and whichever messages arrive:
 
 - A trial that was handed out stays open until its result is in or its scenario stops. Until then,
-  it's in some worker's lease or is waiting to be inherited.
-- What a worker reports of an open trial is saved. No result is lost after that, and no saved
-  progress goes backward. Orders carry each trial as last saved.
-- A check of the leases ends just those that have been silent for more than 50 ticks, and the
-  coordinator's crash ends them all. That the cluster makes those calls is only tested.
-- A worker that reports gets a full batch, unless there's nothing left to give.
-- No new trial is opened while an abandoned one is left waiting. An inherited trial is the
-  lowest-numbered one that's waiting. A worker that turns up again first gets back its own, which is
-  only tested.
-- A new trial goes to the loosest scenario that has room, and a tie to the earlier one. How loose a
-  scenario is, is only tested.
-- A scenario has room just when it hasn't stopped, and has handed out fewer trials than both
-  `--max-trials` and 2N + 60, unless it has handed out 30 or more whose saved cases reach
-  `--max-cases`. One that hasn't stopped always has a trial open or room for one.
+  it's assigned to a worker or is waiting to be inherited.
+- When a worker's report on an open trial reaches the coordinator, it's saved. No result is lost
+  after that, and no saved progress goes backward. A trial is always sent out as it was last saved.
+- When the coordinator checks for silent workers, exactly those that it hasn't heard from for more
+  than 50 ticks lose their trials. When it's told that it has crashed, they all do. That the cluster
+  runs that check, and tells it of each crash, is only tested.
+- The reply to a worker's report has a full batch, unless there's nothing left to give.
+- No new trial is opened while another is left waiting to be inherited, and the lowest-numbered one
+  is inherited first. A worker that turns up again first gets back its own, which is only tested.
+- A new trial goes to the loosest scenario that has room, and a tie to the earlier one. The measure
+  of looseness is only tested.
+- A scenario that hasn't stopped always has a trial open, or room for a new one. It has room unless
+  one of these holds:
+  - It has handed out `--max-trials` trials.
+  - It has handed out 2N + 60 trials, where N is the number in its estimate so far.
+  - It has handed out 30 or more, and their saved cases have reached `--max-cases`.
 
 ## What's only tested
 
-- That a forecast finishes: orders reach a worker, which works through them and reports back. The
+- That a forecast finishes: trials reach a worker, which works through them and reports back. The
   tests use generated clusters and hostile histories, and compare with a lone runner.
 - That a crash wipes a worker, that a node does nothing while it's down, and that crashes and the
   network's faults come at the rates that were asked for.
-- That no trial is in two leases, that no worker is given more than a batch, and the order in which
-  trials of the same number are inherited.
+- That no trial is assigned to two workers, that no worker is given more than a batch, and the order
+  in which trials of the same number are inherited.
 - How loose a scenario is, against a textbook's formula that counts the trials that are still out,
   and the measure for a range in NOTES.md.
 - That `--max-cases` counts the cases that the trace shows. How long they take, and how far a row
