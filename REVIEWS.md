@@ -45,3 +45,52 @@
   of 1,736 that were handed out.
 - `--help > /dev/full` says that it couldn't write, but exits with 101. The table and the list exit
   with 3, as README.md says.
+
+## 2027-01-08, a second review, at ec279ad
+
+**No bug found in the program.** One sentence of README.md is wrong: see point 2.
+
+### What was tried
+The first review took each trial's beds as given, and checked the trace's totals. This one looked at
+the trials themselves, the order of events, and more of the statistics.
+- The model, against exact distributions worked out in Python, for eight small towns that include
+  extremes of spread, first cases and admission. 36,000 trials of each fitted. Neighboring, negative
+  and extreme seeds gave unrelated trials.
+- The margins of 17 more rows, over 1,000 seeds each, against exact means. The worst held the truth
+  938 times and leaned 1.7% low. Its surge is one bed, as README.md warns. The ranges of four rows
+  that ran out of cases held the truth at least 998 times in 1,000.
+- 1,200 random files on random clusters, including a lone worker, and delays and downtimes on either
+  side of the 50 ticks of silence. 1,197 gave the table of one worker with no losses or crashes. The
+  other three had `--loss 90 --crashes 50`, and were stopped after 10 seconds. One was run again,
+  and finished.
+- 1,174 of those traces, an event at a time. No trial was skipped, finished twice, inherited while
+  assigned, or handed out past 2N + 60 or after its scenario stopped. No saved progress went
+  backward, and the coordinator did nothing while it was down.
+- README.md's `city` with `--max-cases 100000000` on seven clusters: the same row, in 3 to 7 seconds.
+- Names that differ only in punctuation, that are wide or right-to-left, or that `--list`'s added '
+  might merge (`=a` and `'=a`). Stray quotes, `2,000` and `2.000`, odd spellings of options, closed
+  standard streams, and a trace to a full disk or a closed pipe.
+
+### For the owner to decide
+1. **A range can settle hundreds of beds too low, though rarely.** It happens where `cover_percent`
+   is near the share of outbreaks that die out. README.md warns that such a row may never settle,
+   but not that it may settle on the wrong side.
+   - `town,20000,1,1.35,50,,50,10` with `--seed 265` is `settled` at trial 34, with exit code 0. It
+     says that 1 bed is enough, with the range `0-3`.
+   - 800,000 trials give 319 beds: 49% of them need at most 5, and nearly all the rest over 100.
+   - 6 of the seeds 1 to 1,000 settled like that within 1,000 trials.
+
+   This follows NOTES.md's rule. It's the first review's point 5, but with a `cover_margin` above 0,
+   and a miss of far more than a bed. Should README.md warn of it?
+2. **README.md says "A clinic with the mean number of beds is short in about half of the trials",
+   which understates the risk.** Outbreaks that die out pull the mean down. Of README.md's own rows,
+   `severe` needed more than its mean in 66% of 20,000 trials, and `seasonal` in 68%. `severe` in a
+   town of 100,000 did in 875 of 1,000. The sentence does hold for `mild` and `village`.
+3. **Two ditto marks for names swallow a row, with exit code 0.** These lines give two estimates:
+
+       a,60,1,1.8,25,1
+       ",60,1,1.9,25,1
+       ",2000,1,2.2,8,1
+
+   The second is named `,60,1,1.9,25,1�`, and has the third line's figures. That's valid CSV, and the
+   odd name shows it. Refusing a line break in a name would catch it, but NOTES.md allows one.
