@@ -409,6 +409,23 @@ test "bad input is refused" with scenarios {
   })
 }
 
+const line_break = "a cell holds a line break, or a quote isn't closed"
+
+test "ditto marks can't make a scenario vanish" with scenarios {
+  as_notes = """
+    name,population,first_cases,spread,admitted_percent,margin,notes
+    a,60,1,1.8,25,1,winter
+    b,60,1,1.9,25,1,"
+    c,2000,1,2.2,8,1,"
+
+    """
+  as_names = ["a,60,1,1.8,25,1", `",60,1,1.9,25,1`, `",2000,1,2.2,8,1`]
+  with_tool(() => {
+    expect run_command("-", input: as_notes) == refusal("{line_break}, on line 3")
+    expect run_rows(as_names, "--list") == refusal("{line_break}, on line 3")
+  })
+}
+
 test "a reader that goes away ends the tool with 141" with scenarios {
   with_tool(() => {
     process = start_command("certain")
