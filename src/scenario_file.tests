@@ -136,3 +136,61 @@ test "a name that a reader can't see is blank" {
     expect complaint("{header}{row_named(name)}").contains("can't be blank")
   }
 }
+
+// What may be typed in a cell, and what that says. It says nothing if it runs on past its line.
+table Cell      | typed: Str        | says: Str? {
+  plain         | "a"               | "a"
+  padded        | " a\t"            | "a"
+  with_comma    | `"a, b"`          | "a, b"
+  with_quotes   | `"""a"" 5"""`     | `"a" 5"`
+  with_controls | "a\u{b}\u{2028}b" | "a\u{b}\u{2028}b"
+  ditto         | `"`               | none
+  unclosed      | `"a""`            | none
+  with_lf       | "\"a\nb\""        | none
+  with_crlf     | "\"a\r\n\""       | none
+  with_cr       | "\"\ra\""         | none
+}
+
+table Ending | typed: Str   | lines: Int {
+  lf         | "\n"         | 1
+  crlf       | "\r\n"       | 1
+  blank_line | "\n\r\n"     | 2
+  blank_row  | "\n,,,,,,\n" | 2
+}
+
+data Line { cell: Cell, is_name: Bool, ending: Ending }
+
+// Each line's population is its own number, so its figures can't pass for another line's.
+test "each line is a scenario, or the first that isn't is named" (first: Line, rest: List<Line>) {
+  var text = "{header.trim()},notes\n", number = 2
+  var expected = List<(Text, Int)>(), broken_at: Int? = none
+  for at, line in [first] + rest {
+    name = if line.is_name { line.cell.typed.replace("a", "a{at}") } else { "a{at}" }
+    note = if line.is_name { "" } else { line.cell.typed }
+    text.add("{name},{number},1,1,1,1,{note}{line.ending.typed}")
+    if line.cell.says is some(says) {
+      expected.push((if line.is_name { says.replace("a", "a{at}") } else { name }, number))
+    } else if broken_at is none {
+      broken_at = number
+    }
+
+    number += line.ending.lines
+  }
+
+  if broken_at is some(line) {
+    expect complaint(text) == "a cell holds a line break, or a quote isn't closed, on line {line}"
+  } else {
+    expect parse(text, 1, 1000).map(row => (row.name, Int(row.model.population))) == expected
+  }
+}
+
+// The word, with or without stray quotes.
+fn each_quoting(word: Str) -> Text { each(word, `"`, "\"{word}", "{word}\"", "\"{word}\"") }
+
+test "wherever quotes are typed, a file that's accepted has lost no row" {
+  first = "{each_quoting("a")},11,1,1,1,1,{each_quoting("x")}"
+  second = "{each_quoting("b")},22,1,1,1,1,{each_quoting("x")}"
+  text = "{header.trim()},notes\n{first}{each("\n", "\r\n", "\r")}{second}\n"
+  found = parse(text, 1, 1000) catch _ { return }
+  expect found.map(row => (row.name, Int(row.model.population))) == [("a", 11), ("b", 22)]
+}
