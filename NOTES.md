@@ -1,6 +1,9 @@
 # Notes
 
 ## Open questions
+- **Is a CR with no LF after it, inside quotes, a line break?** Today it is, so the file is refused.
+  Some editors show it as the end of a line, and two ditto marks could then still hide a row. Other
+  characters that can end a line, such as a vertical tab or U+2028, are only control characters.
 - **Should `--max-cases` stop a scenario for work that its estimate doesn't use?** Today it doesn't.
   The ticket counts "the trials run for a scenario". But which trials finish ahead of their turn, and
   how much is redone after a crash, depend on the cluster, so stopping for those would break rule 3.
@@ -22,6 +25,7 @@
 9. A row is called `out of cases` only if its trials have followed at least `--max-cases` cases, and
    it's still looser than was asked for.
 10. Any other row is just what it would be without `--max-cases`.
+11. Every line below the header with a filled cell gets its own estimate, or the file is refused.
 
 ## Other rules
 The owner has decided these:
@@ -83,5 +87,5 @@ The rest:
 - With N results counted, a scenario hands out no trial beyond 2N + 60, even if workers are idle.
 - Two names are the same if they differ only in spacing, invisible characters, which control
   character they hold, or how an accent was typed. Case counts.
-- A control character in a name, such as a line break, shows as � in the table and the trace.
+- A control character in a name, such as an escape, shows as � in the table and the trace.
   `--list` keeps it, and puts a ' before a name that a spreadsheet could run as a formula.

@@ -37,6 +37,11 @@ first, 2 for bad input, and 3 if the output couldn't be written.
 | `cover_percent` | Optional: the share of trials that the beds should be enough for, from 50 to 99 |
 | `cover_margin` | Optional: how far the range may be from enough, in whole beds up to 1,000,000 |
 
+**A row is one line,** which ends in LF or CRLF. A quoted cell may hold commas and doubled quotes,
+but no cell may hold a line break or a CR, whether it's in the header, a name or a note. Such a file
+is refused, with the line on which that row starts. So don't use `"` as a ditto mark: it opens a
+quoted cell. Empty lines, and rows of nothing but commas, are skipped.
+
 ## How many beds are enough
 
 A clinic with the mean number of beds is short in about half of the trials. To ask for the beds that

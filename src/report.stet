@@ -88,7 +88,7 @@ fn trial_name(job: Job, scenarios: [Scenario]) -> Text {
   "{scenarios[job.scenario].name} #{job.trial.number}"
 }
 
-// One line of the trace, even if a name holds a line break.
+// One line of the trace, even if a name holds a control character.
 pub fn describe(event: Event, scenarios: [Scenario]) -> Text {
   line = match event {
     :issued(worker, job) => "worker {worker} is given {trial_name(job, scenarios)}"

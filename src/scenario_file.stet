@@ -37,15 +37,30 @@ data Row {
 
 Row is csv.Csv
 
-pub type Problem = not_utf8 | no_scenarios | repeated_name(Text)
+pub type Problem = not_utf8 | line_break(line: Int) | no_scenarios | repeated_name(Text)
 
 pub Problem is Shown {
   fn text(self) -> LogLine {
     match self {
       :not_utf8 => "the scenarios aren't UTF-8"
+      :line_break(line) => "a cell holds a line break, or a quote isn't closed, on line {line}"
       :no_scenarios => "there are no scenarios"
       :repeated_name(name) => "two scenarios are named {name}"
     }
+  }
+}
+
+// A row is one line. CSV lets a quoted cell run on, so that two ditto marks would swallow the rows
+// between them. Here each line has to be CSV by itself.
+fn check_lines(text: Str) {
+  for at, line in text.lines() {
+    _ = csv.rows(line, ',') catch e {
+      if e.kind is :unclosed_quote { fail Problem.line_break(at + 1) }
+      fail csv.ParseError { ..e, line: at + 1 }
+    }
+
+    // A CR that's left is inside quotes, and an editor may show it as the end of a line.
+    if line.has('\r') { fail Problem.line_break(at + 1) }
   }
 }
 
@@ -57,6 +72,8 @@ pub fn parse(
   max_cases: MaxCases? = none,
 ) -> List<Scenario> {
   text = bytes.utf8() else fail Problem.not_utf8
+  check_lines(text)
+
   options = csv.RecordOptions { allow_missing: ["cover_percent", "cover_margin"], trim_cells: true }
   rows = csv.decode<Row>(text, ',', options)
   if rows.is_empty() { fail Problem.no_scenarios }

@@ -107,7 +107,7 @@ table Piece      | typed: Str | looks: Str {
   zero_width     | "\u{200b}" | ""
   direction_mark | "\u{200e}" | ""
   soft_hyphen    | "\u{ad}"   | ""
-  line_break     | "\n"       | "\u{fffd}"
+  vertical_tab   | "\u{b}"    | "\u{fffd}"
   escape         | "\u{1b}"   | "\u{fffd}"
 }
 
@@ -193,4 +193,19 @@ test "wherever quotes are typed, a file that's accepted has lost no row" {
   text = "{header.trim()},notes\n{first}{each("\n", "\r\n", "\r")}{second}\n"
   found = parse(text, 1, 1000) catch _ { return }
   expect found.map(row => (row.name, Int(row.model.population))) == [("a", 11), ("b", 22)]
+}
+
+test "a line break is refused in the header, and in a number" {
+  refusal = "a cell holds a line break, or a quote isn't closed"
+  expect complaint("\n{header.trim()},\"notes\n2\"\na,9,1,1,1,1,") == "{refusal}, on line 2"
+  expect complaint("{header}a,9,1,1,1,1\nb,\"9\n\",1,1,1,1") == "{refusal}, on line 3"
+}
+
+test "a line that isn't CSV is refused with its own number and reason" {
+  (row, reason) = each(
+    (`5" ward,9,1,1,1,1`, "an unquoted cell contains a quote"),
+    (`"old" ward,9,1,1,1,1`, "there's text after a cell's closing quote"),
+    ("b\rc,9,1,1,1,1", "a CR isn't followed by an LF"),
+  )
+  expect complaint("{header}a,9,1,1,1,1\n\n{row}\n").starts_with("{reason}, on line 4")
 }
