@@ -426,6 +426,45 @@ test "ditto marks can't make a scenario vanish" with scenarios {
   })
 }
 
+// Adds these columns to the six that every file has.
+fn run_with_columns(columns: Str, rows: [Str]) -> CommandResult {
+  run_command("-", input: "{varied.lines()[0]},{columns}\n{rows.join("\n")}\n")
+}
+
+test "a misspelled or blank header can't drop a request for cover" with scenarios {
+  village = "village,60,1,1.8,25,0.5"
+  severe = "severe,2000,1,2.2,8,1,95,1"
+  known = "name, population, first_cases, spread, admitted_percent, margin, cover_percent, "
+    + "cover_margin and notes"
+  with_tool(() => {
+    expect run_with_columns("Cover_Percent,Cover_Margin", [severe])
+      == refusal("unknown column Cover_Percent (the columns are {known})")
+    expect run_with_columns("region", ["{village},"])
+      == refusal("unknown column region (the columns are {known})")
+    expect run_with_columns(",", ["{village},,", severe])
+      == refusal("a cell is filled in a column that has no name, on line 3")
+  })
+}
+
+test "notes and a spreadsheet's empty columns are ignored" with scenarios {
+  lines = [
+    "Note 2,name,population,first_cases,spread,admitted_percent,margin, notes ,,",
+    `winter,"north, ""old"" ward",60,1,1.8,25,0.5,"5"" of snow, then rain",,`,
+    "",
+    ",south,60,1,1.9,25,1,, ,",
+  ]
+  with_tool(() => {
+    result = run_command("-", input: "{lines.join("\r\n")}\r\n")
+    expect result.exit_code == 0
+    expect result.stdout == """
+      scenario           beds  margin  wanted  trials  outcome
+      north, "old" ward  2.42    0.50    0.50    1-83  settled
+      south              2.70    0.99    1.00    1-37  settled
+
+      """
+  })
+}
+
 test "a reader that goes away ends the tool with 141" with scenarios {
   with_tool(() => {
     process = start_command("certain")
