@@ -209,3 +209,87 @@ test "a line that isn't CSV is refused with its own number and reason" {
   )
   expect complaint("{header}a,9,1,1,1,1\n\n{row}\n").starts_with("{reason}, on line 4")
 }
+
+type Kind = notes | nameless | unknown
+
+// What may head a column beside the six that every file has.
+table Heading    | typed: Str          | kind: Kind {
+  note           | "note"              | :notes
+  numbered       | "Note 2"            | :notes
+  padded         | "\t NOTES "         | :notes
+  longer         | "nOtEbook"          | :notes
+  empty          | ""                  | :nameless
+  spaces         | " \t"               | :nameless
+  capitals       | "Cover_Percent"     | :unknown
+  form_feed      | "cover_margin\u{c}" | :unknown
+  no_break_space | "\u{a0}"            | :unknown
+  shorter        | "not"               | :unknown
+  footnote       | "footnote"          | :unknown
+  other          | " region "          | :unknown
+}
+
+table Content    | typed: Str | is_filled: Bool {
+  empty          | ""         | false
+  spaces         | " \t"      | false
+  quoted         | `" "`      | false
+  number         | "95"       | true
+  form_feed      | "\u{c}"    | true
+  no_break_space | "\u{a0}"   | true
+}
+
+data Column { heading: Heading, is_first: Bool, upper: Content, lower: Content }
+type Columns = List<Column> where it.size <= 4
+
+// Puts each column's cell before or after the others.
+fn widened(line: Str, columns: [Column], cell: fn(Column) -> Str) -> Text {
+  var wider = "{line}"
+  for column in columns {
+    wider = if column.is_first { "{cell(column)},{wider}" } else { "{wider},{cell(column)}" }
+  }
+
+  wider
+}
+
+test "another column is ignored just if it's for notes, or has nothing at all" (columns: Columns) {
+  top = widened(header.trim(), columns, column => column.heading.typed)
+  upper = widened("a,9,1,1,1,1", columns, column => column.upper.typed)
+  lower = widened("b,8,1,1,1,1", columns, column => column.lower.typed)
+  text = "{top}\n{upper}\n\n{lower}\n"
+
+  in_order = columns.filter(column => column.is_first).reversed()
+    + columns.filter(column => not column.is_first)
+  nameless = columns.filter(column => column.heading.kind == :nameless)
+  names = columns.map(column => column.heading).filter(heading => heading != :empty)
+  if in_order.first_where(column => column.heading.kind == :unknown) is some(column) {
+    start: LogLine = "unknown column {column.heading.typed.trim_chars(" ")} ("
+    expect complaint(text).starts_with(start)
+  } else if nameless.any(column => column.upper.is_filled) {
+    expect complaint(text) == "a cell is filled in a column that has no name, on line 2"
+  } else if nameless.any(column => column.lower.is_filled) {
+    expect complaint(text) == "a cell is filled in a column that has no name, on line 4"
+  } else if Set.of(names).size < names.size {
+    expect complaint(text) == "two columns have the same name, on line 1"
+  } else {
+    expect parse(text, 1, 1000) == parse("{header}a,9,1,1,1,1\nb,8,1,1,1,1", 1, 1000)
+  }
+}
+
+// A column that's known may also come twice, with a space to tell the two apart.
+test "in a file that's accepted, changing any cell but a note changes the scenario" {
+  others = Heading.all.filter(heading => heading.kind != :notes).map(heading => heading.typed)
+  heading = each(others + ["cover_percent", " cover_percent", " cover_margin", " margin"])
+  (more_names, more_cells) = each(
+    ("", ""),
+    (",cover_margin", ",1"),
+    (",cover_percent,cover_margin", ",,"),
+    (",cover_percent,cover_margin", ",50,1"),
+  )
+  text = if each(true, false) {
+    "{heading},{header.trim()}{more_names}\n?,a,9,1,1,1,1{more_cells}"
+  } else {
+    "{header.trim()}{more_names},{heading}\na,9,1,1,1,1{more_cells},?"
+  }
+
+  found = parse(text.replace("?", "60"), 1, 1000) catch _ { return }
+  expect parse(text.replace("?", "70"), 1, 1000) != found
+}
