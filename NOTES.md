@@ -26,6 +26,7 @@
    it's still looser than was asked for.
 10. Any other row is just what it would be without `--max-cases`.
 11. Every line below the header with a filled cell gets its own estimate, or the file is refused.
+12. No filled cell is ignored, unless it's in a column of notes.
 
 ## Other rules
 The owner has decided these:
@@ -65,6 +66,15 @@ The limit on cases:
 - Once a scenario has handed out 30 trials, and the saved progress of all that it has handed out
   reaches the limit, it hands out no new one, since none could count. Those that are out carry on
   until it stops.
+
+The file:
+- A cell is filled, and a column has a name, if it holds anything but spaces and tabs. So a no-break
+  space counts.
+- Two columns can't have exactly the same header, even `notes` or a space. Any number may have an
+  empty one.
+- A row with only a note, or with only spaces in its cells, is refused for its blank name.
+- A file with several mistakes is refused for one of them: a line that isn't a whole row of CSV,
+  then an unknown column, then a filled cell in a column with no name, and then the rest.
 
 The rest:
 - The margin is 1.96 standard errors, rounded up to a hundredth. Its made-up busy trial lies

@@ -37,6 +37,14 @@ first, 2 for bad input, and 3 if the output couldn't be written.
 | `cover_percent` | Optional: the share of trials that the beds should be enough for, from 50 to 99 |
 | `cover_margin` | Optional: how far the range may be from enough, in whole beds up to 1,000,000 |
 
+**Any other column is refused,** and the first such is named, so that a misspelled header can't drop
+what you asked for. Capitals count, but spaces and tabs around a name or a cell don't. Two kinds of
+column are ignored:
+
+- One whose name begins with `note`, in any mix of capitals, such as `notes` or `Note 2`.
+- One with no name and nothing in it, as spreadsheets leave. If one of its cells is filled, the file
+  is refused, with that cell's line.
+
 **A row is one line,** which ends in LF or CRLF. A quoted cell may hold commas and doubled quotes,
 but no cell may hold a line break or a CR, whether it's in the header, a name or a note. Such a file
 is refused, with the line on which that row starts. So don't use `"` as a ditto mark: it opens a
@@ -222,6 +230,8 @@ The coordinator, whatever crashes and whichever messages arrive:
   above, and the ordinary tests check three of their rows.
 - That a file of many scenarios takes about as long as its parts would, and that asking for cover
   adds little time.
+- That every line with a filled cell gets its own estimate unless the file is refused, and that no
+  filled cell is ignored unless it's a note. The tests use generated files.
 - Reading the scenarios and options, and printing the reports, the trace and the summary.
 
 ## What's checked on every call

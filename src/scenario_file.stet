@@ -1,5 +1,6 @@
 // Reads a forecast's scenarios from CSV.
 import csv
+import system
 import unicode
 import ./clinic { Model, People, Percent, Spread }
 import ./cover { Cover, CoverPercent }
@@ -37,13 +38,26 @@ data Row {
 
 Row is csv.Csv
 
-pub type Problem = not_utf8 | line_break(line: Int) | no_scenarios | repeated_name(Text)
+const columns = csv.column_names<Row>()
+
+pub type Problem =
+  | not_utf8
+  | line_break(line: Int)
+  | unknown_column(Text)
+  | cell_without_column(line: Int)
+  | no_scenarios
+  | repeated_name(Text)
 
 pub Problem is Shown {
   fn text(self) -> LogLine {
     match self {
       :not_utf8 => "the scenarios aren't UTF-8"
       :line_break(line) => "a cell holds a line break, or a quote isn't closed, on line {line}"
+      :unknown_column(name) => {
+        known = system.unquoted_line(columns.join(", "))
+        "unknown column {name} (the columns are {known} and notes)"
+      }
+      :cell_without_column(line) => "a cell is filled in a column that has no name, on line {line}"
       :no_scenarios => "there are no scenarios"
       :repeated_name(name) => "two scenarios are named {name}"
     }
@@ -64,6 +78,36 @@ fn check_lines(text: Str) {
   }
 }
 
+// This has to drop just what csv's `trim_cells` does. If it dropped more, as `trim` would, a column
+// could pass as known here and then be ignored.
+fn unpadded(cell: Str) -> Str { cell.trim_chars(ascii_set(" \t")) }
+
+fn is_for_notes(column: Str) -> Bool { column.lower_ascii().starts_with("note") }
+
+// csv.decode ignores any column that Row has no field for, so only notes and empty ones may get by.
+fn check_columns(text: Str) {
+  var reader = csv.reader(text, ',')
+  if not reader.next() { return }
+
+  var nameless = Set<Int>()
+  for at, cell in reader.row {
+    name = unpadded(cell)
+    if name.is_empty() {
+      nameless.add(at)
+    } else if not columns.has(name) and not is_for_notes(name) {
+      fail Problem.unknown_column(name)
+    }
+  }
+
+  while reader.next() {
+    for at, cell in reader.row {
+      if nameless.has(at) and not unpadded(cell).is_empty() {
+        fail Problem.cell_without_column(reader.line)
+      }
+    }
+  }
+}
+
 // Every scenario gets the same seed, so its estimate doesn't depend on its place in the file.
 pub fn parse(
   bytes: [u8],
@@ -73,6 +117,7 @@ pub fn parse(
 ) -> List<Scenario> {
   text = bytes.utf8() else fail Problem.not_utf8
   check_lines(text)
+  check_columns(text)
 
   options = csv.RecordOptions { allow_missing: ["cover_percent", "cover_margin"], trim_cells: true }
   rows = csv.decode<Row>(text, ',', options)
