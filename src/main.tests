@@ -124,6 +124,22 @@ test "the summary adds up the trace" with scenarios {
   })
 }
 
+test "the summary says how many times trials were inherited" with scenarios {
+  rows = ["mild,2000,3,0.9,5,0.25", "seasonal,2000,2,1.4,5,0.25", "severe,2000,1,2.2,8,1"]
+  with_tool(() => {
+    result = run_rows(rows, "--workers 100 --loss 60 --crashes 20")
+    expect result.exit_code == 0
+    expect result.stdout == """
+      scenario   beds  margin  wanted  trials  outcome
+      mild       0.63    0.25    0.25   1-798  settled
+      seasonal   5.74    0.25    0.25  1-1142  settled
+      severe    28.40    1.00    1.00   1-579  settled
+
+      """
+    expect result.stderr.lines().last() == "inherited: 14596 times, with 2049838 cases already done"
+  })
+}
+
 test "each option reaches its own part of the cluster" with scenarios {
   setup = Setup {
     workers: 2,
