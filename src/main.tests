@@ -118,9 +118,28 @@ test "the summary adds up the trace" with scenarios {
     expect trials == "trials: {given} handed out, {used} used"
     expect crashes == "crashes: {lines.count(line => line.contains(" crashes, "))}"
     expect inheritance
-      == "inherited: {inherited.size} trials, with {inherited.sum()} cases already done"
+      == "inherited: {inherited.size} times, with {inherited.sum()} cases already done"
     expect messages.words().filter_map(word => word.to_int()) is [sent, lost, 0]
       and 27 * sent < 100 * lost < 33 * sent
+  })
+}
+
+test "the summary's counts are plain numbers with the right nouns, at any size" with scenarios {
+  (options, fewest, most, noun) = each(
+    ("--crashes 0 --loss 0", 0, 0, "times"),
+    ("--max-trials 30 --batch 1 --workers 2 --crashes 5", 1, 1, "time"),
+    ("--crashes 5", 2, 999, "times"),
+    ("--workers 100 --loss 60 --crashes 20", 1000, 9999, "times"),
+  )
+  with_tool(() => {
+    lines = run_command("varied --trace {options}").stderr.lines()
+    inherited = lines.filter(line => line.contains(" inherits ")).map(last_number)
+    expect fewest <= inherited.size <= most
+    expect lines.last()
+      == "inherited: {inherited.size} {noun}, with {inherited.sum()} cases already done"
+    for word in lines.filter(line => not line.starts_with("tick ")).join(" ").words() {
+      if word[0].is_digit() { expect word.to_int() is not none }
+    }
   })
 }
 
