@@ -94,6 +94,8 @@ The rest:
   A tie goes to the earlier row, and a scenario that has no room for another trial is passed over.
 - Abandoned trials go out before new ones, lowest number first, and then in the order of their rows.
   But a worker that turns up again first gets back those that it reports, if nobody has taken them.
+- The summary counts a trial, and its saved cases, each time that it's inherited, so that count may
+  be more than the trials handed out. No number in the summary has a thousands comma.
 - With N results counted, a scenario hands out no trial beyond 2N + 60, even if workers are idle.
 - Two names are the same if they differ only in spacing, invisible characters, which control
   character they hold, or how an accent was typed. Case counts.

@@ -75,12 +75,13 @@ pub fn summary(cluster: Cluster) -> Text {
   used = boards.sum(board => board.series.results.size)
   network = cluster.network
   counts = cluster.counts
+  times = if counts.inherited == 1 { "time" } else { "times" }
   """
     ticks: {cluster.now}
     trials: {issued} handed out, {used} used
     messages: {network.sent} sent, {network.lost} lost, {network.repeated} repeated
     crashes: {counts.crashes}
-    inherited: {counts.inherited.with_noun("trial", "trials")}, with {counts.inherited_steps} cases already done
+    inherited: {counts.inherited} {times}, with {counts.inherited_steps} cases already done
     """
 }
 
