@@ -78,7 +78,28 @@ waited only for its range. NOTES.md has the exact rule, and how a range competes
 share that was asked for, the range keeps both that number and the next, until `--max-trials`. A
 larger one can do the same, if that share falls between the outbreaks that die out and the rest.
 
-These counts are for the seeds 1 to 1,000, and aren't limits.
+**Such a row may also settle on the wrong side, and be hundreds of beds too low.** With
+`--seed 265`, `town,20000,1,1.35,50,,50,10` is `settled` at trial 34, and says that 1 bed is enough,
+with the range `0-3`. But 800,000 trials give about 320: 49% of them need at most 5 beds, and nearly
+all the rest need over 100. Six of the seeds 1 to 1,000 settled like that within 1,000 trials. No
+stopping rule can exclude such a run of luck, and nothing in the table warns of it.
+
+To check a row, run it again with a `margin` of 0.01, so that it can't stop early, and with as many
+trials as you can wait for. Expect it to end `out of trials`, and look at its range:
+
+    name,population,first_cases,spread,admitted_percent,margin,cover_percent,cover_margin
+    town,20000,1,1.35,50,0.01,50,10
+
+    tmp/forecast town.csv --seed 265 --max-trials 10000
+
+    scenario    beds  margin  wanted  cover  enough  range  within   trials  outcome
+    town      194.07    4.22    0.01    50%     320  3-332      10  1-10000  out of trials
+
+If the range is now much wider than the one that settled, as here, or far from it, don't trust the
+first answer. Plan on the new range's upper end, or ask for a higher `cover_percent`. Other values
+of `--seed` are a second check: their ranges should overlap, and one that won't settle is a warning.
+
+These counts of how often a range holds the truth are for the seeds 1 to 1,000, and aren't limits.
 
 | Scenario | Truly enough | The range held it, in 1,000 | Settled |
 |-|-:|-:|-:|
@@ -228,6 +249,7 @@ The coordinator, whatever crashes and whichever messages arrive:
 - That the outbreak follows the model, against a plain version and against exact means.
 - How often a margin or a range holds the truth. slow/margins.sh and slow/ranges.sh check the tables
   above, and the ordinary tests check three of their rows.
+- How often `town` settles on the wrong side, and that a longer run shows it, in slow/luck.sh.
 - That a file of many scenarios takes about as long as its parts would, and that asking for cover
   adds little time.
 - That every line with a filled cell gets its own estimate unless the file is refused, and that no

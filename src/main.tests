@@ -267,6 +267,23 @@ test "a mean that isn't wanted may be loose, and a range waits for its upper end
   })
 }
 
+test "a run of luck may settle a range on the wrong side, as README.md warns" with scenarios {
+  file = """
+    name,population,first_cases,spread,admitted_percent,margin,cover_percent,cover_margin,NOTES
+    town,20000,1,1.35,50,,50,10,a run of luck
+
+    """
+  with_tool(() => {
+    result = run_command("- --seed 265", input: file)
+    expect result.exit_code == 0
+    expect result.stdout == """
+      scenario   beds  margin  wanted  cover  enough  range  within  trials  outcome
+      town      89.29  587.71       -    50%       1    0-3      10    1-34  settled
+
+      """
+  })
+}
+
 test "columns for cover that no row fills change nothing, even in the trace" with scenarios {
   with_tool(() => {
     result = run_with_cover(["village,60,1,1.8,25,0.5,,"], "--trace")
