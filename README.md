@@ -52,8 +52,10 @@ quoted cell. Empty lines, and rows of nothing but commas, are skipped.
 
 ## How many beds are enough
 
-A clinic with the mean number of beds is short in about half of the trials. To ask for the beds that
-are enough in more of them, fill in both `cover_percent` and `cover_margin`:
+**A clinic with the mean number of beds can be short in most of the trials,** since outbreaks that
+die out pull the mean down. `severe` was short in 66% of 20,000 trials, and `seasonal` in 68%. In a
+town of 100,000, `severe` was short in 875 of 1,000. To ask for the beds that are enough in a share
+that you choose, fill in both `cover_percent` and `cover_margin`:
 
     name,population,first_cases,spread,admitted_percent,margin,cover_percent,cover_margin
     mild,2000,3,0.9,5,0.25,,
@@ -249,6 +251,7 @@ The coordinator, whatever crashes and whichever messages arrive:
 - That the outbreak follows the model, against a plain version and against exact means.
 - How often a margin or a range holds the truth. slow/margins.sh and slow/ranges.sh check the tables
   above, and the ordinary tests check three of their rows.
+- How often the mean number of beds is too few, in test/short.sh.
 - How often `town` settles on the wrong side, and that a longer run shows it, in slow/luck.sh.
 - That a file of many scenarios takes about as long as its parts would, and that asking for cover
   adds little time.
