@@ -4,10 +4,6 @@
 - **Is a CR with no LF after it, inside quotes, a line break?** Today it is, so the file is refused.
   Some editors show it as the end of a line, and two ditto marks could then still hide a row. Other
   characters that can end a line, such as a vertical tab or U+2028, are only control characters.
-- **Should `--max-cases` stop a scenario for work that its estimate doesn't use?** Today it doesn't.
-  The ticket counts "the trials run for a scenario". But which trials finish ahead of their turn, and
-  how much is redone after a crash, depend on the cluster, so stopping for those would break rule 3.
-  Only trials 1 to N count, once each, and a cluster may follow more cases than the limit.
 
 ## Rules that must always hold
 1. An estimate uses trials 1 to N, each exactly once, with no gaps.
@@ -42,6 +38,10 @@ The owner has decided these:
   `--crashes 50 --downtime 1000 --loss 90`, and a tenth of a second without them.
 - The `margin` column has to be in the header, even if every row leaves it blank. Otherwise a
   misspelled header would let a row settle without waiting for its mean.
+- Only trials 1 to N count toward `--max-cases`, once each, so a cluster may follow more cases than
+  the limit. Counting work that ran ahead or was redone would break rule 3.
+- A range keeps its stopping rule, though a run of luck may settle it on the wrong side of a gap in
+  the results. README.md has to warn of that, and say how to check a row.
 
 Cover:
 - A row fills both `cover_percent` and `cover_margin`, or neither. Only one that fills both may leave
