@@ -48,7 +48,7 @@ column are ignored:
 **A row is one line,** which ends in LF or CRLF. A quoted cell may hold commas and doubled quotes,
 but no cell may hold a line break or a CR, whether it's in the header, a name or a note. Such a file
 is refused, with the line on which that row starts. So don't use `"` as a ditto mark: it opens a
-quoted cell. Empty lines, and rows of nothing but commas, are skipped.
+quoted cell. An empty line is skipped, and so is a row that has an empty cell for every column.
 
 ## How many beds are enough
 
@@ -86,7 +86,7 @@ with the range `0-3`. But 800,000 trials give about 320: 49% of them need at mos
 all the rest need over 100. Six of the seeds 1 to 1,000 settled like that within 1,000 trials. No
 stopping rule can exclude such a run of luck, and nothing in the table warns of it.
 
-To check a row, run it again with a `margin` of 0.01, so that it can't stop early, and with as many
+To check a row, run it again with a `margin` of 0.01, to keep it from stopping early, and as many
 trials as you can wait for. Expect it to end `out of trials`, and look at its range:
 
     name,population,first_cases,spread,admitted_percent,margin,cover_percent,cover_margin

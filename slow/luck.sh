@@ -23,7 +23,8 @@ echo "enough, and the percentages that need at most 5 beds and over 100: $truth"
 test "$truth" = "320 49 51"
 
 lucky=$(for seed in $(seq 1000); do
-  town "" --seed "$seed" --max-trials 1000 | awk -v seed="$seed" '/settled/ && $6 <= 5 { print seed }'
+  town "" --seed "$seed" --max-trials 1000 |
+    awk -v seed="$seed" '/settled/ && $6 <= 5 { print seed }'
 done)
 echo "settled too low:" $lucky
 test "$(echo $lucky)" = "265 301 330 471 699 907"
