@@ -141,7 +141,8 @@ is still `settled`, and one that isn't, and reaches both limits at once, is `out
 **A billion cases take roughly a minute** on the default cluster, for each row that uses them. We
 measured 53 seconds, and 5 for the example. The cluster is simulated on one core, so more workers
 don't shorten that. Very slow workers, hundreds of idle ones or heavy faults can make it many times
-longer.
+longer: scenarios.csv takes about two minutes with `--crashes 50 --downtime 1000 --loss 90`, and a
+tenth of a second without them.
 
 - **The cluster may follow more cases than the limit.** Only trials 1 to N count, once each, so that
   the cluster can't change a row. Trials that ran ahead and weren't needed are extra, and so is work
