@@ -42,9 +42,15 @@ test "each estimate is reported with the trials behind it" with scenarios {
 
 test "a scenario that runs out of trials says so, and the exit code is 1" with scenarios {
   with_tool(() => {
-    result = run_command("certain --max-trials 35")
+    result = run_command("certain --max-trials 35 --trace")
     expect result.exit_code == 1
-    expect result.stdout.contains("full      20.00    1.14    1.00    1-35  out of trials\n")
+    expect result.stdout == """
+      scenario   beds  margin  wanted  trials  outcome
+      full      20.00    1.14    1.00    1-35  out of trials
+      empty      0.00    0.00    0.50    1-30  settled
+
+      """
+    expect result.stderr.contains(": full stops at trial 35\n")
   })
 }
 
@@ -514,6 +520,68 @@ test "notes and a spreadsheet's empty columns are ignored" with scenarios {
       south              2.70    0.99    1.00    1-37  settled
 
       """
+  })
+}
+
+test "columns may come in any order, after a byte-order mark, with a blank row" with scenarios {
+  lines = [
+    "\u{feff}cover_margin,margin,name,spread,admitted_percent,first_cases,population,cover_percent",
+    ",0.6,north,1.8,25,1,60,",
+    ",,,,,,,",
+    "1,,south,1.5,30,2,80,80",
+  ]
+  with_tool(() => {
+    result = run_command("- --seed=-5", input: lines.join("\n"))
+    expect result.exit_code == 0
+    expect result.stdout == """
+      scenario  beds  margin  wanted  cover  enough  range  within  trials  outcome
+      north     2.53    0.60    0.60      -       -      -       -    1-64  settled
+      south     3.15    0.99       -    80%       5    4-6       1    1-53  settled
+
+      """
+  })
+}
+
+test "the list keeps a name from running as a formula, and quotes a comma" with scenarios {
+  var expected = "scenario,trial,beds\n"
+  for trial in 1..=30 { expected.add("\"'=1+1\",\"{trial}\",\"3\"\n") }
+  for trial in 1..=30 { expected.add("\"a, b\",{trial},0\n") }
+  with_tool(() => {
+    result = run_rows(["=1+1,3,3,0,100,5", `"a, b",3,1,0,0,1`], "--list")
+    expect result.exit_code == 0 and result.stdout == expected
+  })
+}
+
+test "a control character in a name doesn't reach the table" with scenarios {
+  with_tool(() => {
+    result = run_rows(["north\u{1b}ward,60,1,1.8,25,0.5"], "")
+    expect result.exit_code == 0
+    expect result.stdout == """
+      scenario    beds  margin  wanted  trials  outcome
+      north\u{fffd}ward  2.42    0.50    0.50    1-83  settled
+
+      """
+  })
+}
+
+test "names that differ only in how an accent was typed are refused" with scenarios {
+  with_tool(() => {
+    expect run_rows(["caf\u{e9},60,1,1.8,25,1", "cafe\u{301},60,1,1.9,25,1"], "")
+      == refusal("two scenarios are named \"cafe\u{301}\"")
+  })
+}
+
+test "a CR inside quotes is a line break" with scenarios {
+  with_tool(() => {
+    expect run_with_columns("notes", ["a,60,1,1.8,25,1,", "b,60,1,1.9,25,1,\"cold\rwet\""])
+      == refusal("{line_break}, on line 3")
+  })
+}
+
+test "a filled cell under no name is reported before an earlier row's bad value" with scenarios {
+  with_tool(() => {
+    expect run_with_columns("", ["a,60,61,1.8,25,1,", "b,60,1,1.8,25,1,x"])
+      == refusal("a cell is filled in a column that has no name, on line 3")
   })
 }
 
