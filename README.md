@@ -185,7 +185,8 @@ limits.
   coordinator at each heartbeat.
 - The **coordinator** (src/coordinator.stet) saves the copy that's furthest along, and replies with
   the batch that the worker should hold. It passes on a silent worker's trials, and gives each new
-  trial to the scenario whose margin or range is furthest from what's wanted.
+  trial to the scenario whose margin or range is furthest from what's wanted
+  (src/looseness.stet).
 - A **series** (src/series.stet) holds a result back until all earlier ones are in, and asks the
   stopping rule (src/stopping.stet) after each. For cover, it keeps a **ranking** of the results
   (src/cover.stet), so that it needn't sort them each time.

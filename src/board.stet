@@ -1,7 +1,8 @@
 // The coordinator's record of one scenario: its results so far, and the trials that are still open.
 import ./clinic { Trial }
+import ./looseness { Looseness }
 import ./series { Series, cases_up_to }
-import ./stopping { Looseness, Scenario, TrialCount }
+import ./stopping { Scenario, TrialCount }
 
 // How many trials may be out before any result has counted.
 const first_lead = 60
@@ -72,7 +73,7 @@ pub fn Board.can_issue(self) -> Bool {
 
 // Trials that are still out count too, or every idle worker would rush to the same scenario.
 pub fn Board.looseness(self) -> Looseness {
-  @series.tally.looseness(@series.scenario, @issued, @series.range)
+  looseness.after(@issued, @series.scenario, @series.tally, @series.range)
 }
 
 // Opens the next trial in number order.

@@ -42,6 +42,14 @@ pub fn with_cover(scenario: Scenario, percent: CoverPercent, margin: People) -> 
   Scenario { ..scenario, cover: Cover { percent, margin } }
 }
 
+pub fn tally_of(results: [People]) -> Tally {
+  var tally = Tally()
+  for beds in results { tally = tally.plus(beds) }
+  tally
+}
+
+pub fn repeated(beds: People, count: Size) -> Tally { tally_of(List.filled(count, beds)) }
+
 // What a planner would get by sorting the list by hand. It shares no code with src/cover.stet.
 pub fn range_by_hand(results: [People], percent: Int) -> Range {
   n = results.size

@@ -10,7 +10,7 @@ pub const min_trials = 30
 pub const trial_limit = 1_000_000
 
 // A 95% margin is 1.96 standard errors.
-const z_hundredths = 196
+pub const z_hundredths = 196
 
 pub type TrialCount = Int where 0 <= it <= trial_limit
 pub type MaxTrials = Int where min_trials <= it <= trial_limit, "has to be from 30 to 1,000,000"
@@ -58,7 +58,7 @@ pub fn Tally.plus(self, beds: People) -> Tally {
 
 // The count times the sum of squared distances from the mean. It includes one made-up trial that's
 // a whole surge from the mean, or a streak of outbreaks that die out would pass for a precise zero.
-fn Tally.scatter(self, model: Model) -> i128 {
+pub fn Tally.scatter(self, model: Model) -> i128 {
   claim result >= 0
 
   surge = model.surge_beds()
@@ -169,40 +169,4 @@ pub proof fn cut_short_is_loose(tally: Tally, scenario: Scenario, range: Range?,
 pub proof fn margin_is_never_zero(tally: Tally, model: Model) {
   require tally.count > 1, model.admitted_percent > 0
   claim tally.margin(model) > 0
-}
-
-// A larger one is looser. It's the bits of a float that's never negative, which sort as the float
-// does, since a float can't be a key.
-pub type Looseness = u64
-
-// How loose the estimate is likely to be after this many trials, going by the looser of the
-// things that it waits for. This only steers effort, so floats will do.
-pub fn Tally.looseness(
-  self,
-  scenario: Scenario,
-  trials: TrialCount,
-  range: Range? = none,
-) -> Looseness {
-  for_mean = scenario.margin.map(wanted => @trials_for_mean(scenario.model, wanted))
-  for_range = scenario.cover.map(wanted => @trials_for_range(scenario.model, wanted, range))
-  (max(for_mean else 0.0, for_range else 0.0) / F64(max(trials, 1))).bits()
-}
-
-// About how many trials it will take, in all, for the mean to be tight.
-fn Tally.trials_for_mean(self, model: Model, wanted: Margin) -> F64 {
-  variance = if @count < 2 {
-    F64(model.surge_beds()).powi(2)
-  } else {
-    F64(@scatter(model)) / F64(@count * (@count - 1))
-  }
-
-  (F64(z_hundredths) / F64(wanted.units)).powi(2) * variance
-}
-
-// The same for the range, which also shrinks with the square root of the trials. One that has no
-// upper end is taken to reach a whole surge, and too far in any case. Each side of the ratio gets
-// another bed, since the margin may be 0.
-fn Tally.trials_for_range(self, model: Model, wanted: Cover, range: Range?) -> F64 {
-  reach = range?.reach() else max(model.surge_beds(), wanted.margin + 1)
-  (F64(reach + 1) / F64(wanted.margin + 1)).powi(2) * F64(max(@count, 1))
 }

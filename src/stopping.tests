@@ -1,13 +1,8 @@
 import ./exact { true_mean }
-import ./helpers { beds_of, range_only, results_alone, tiny, village, village_scenario, with_cover }
-
-fn tally_of(results: [People]) -> Tally {
-  var tally = Tally()
-  for beds in results { tally = tally.plus(beds) }
-  tally
+import ./helpers {
+  beds_of, range_only, repeated, results_alone, tally_of, tiny, village, village_scenario,
+  with_cover,
 }
-
-fn repeated(beds: People, count: Size) -> Tally { tally_of(List.filled(count, beds)) }
 
 // The margin as a textbook would work it out, with the village's surge of 15 beds.
 fn textbook_margin(results: [People]) -> F64 {
@@ -91,31 +86,6 @@ test "the largest numbers fit" {
   expect half_full.verdict(Scenario { ..scenario, margin: 0.01 }) == :out_of_trials
   expect half_full.mean() == 500_000 and half_full.margin(model) == 980.01
   expect tally_of([0, 1_000_000]).margin(model) == 1_697_409.80
-}
-
-test "more trials, or a wider margin, make a scenario less loose" {
-  tally = repeated(3, each(0, 1, 50))
-  expect tally.looseness(village_scenario(1), 60) > tally.looseness(village_scenario(1), 61)
-  expect tally.looseness(village_scenario(1), 60) > tally.looseness(village_scenario(2), 60)
-}
-
-test "with no trials out, a range is looser than 1 just when it isn't tight" (
-  range: Range,
-  wanted: Cover,
-) {
-  scenario = range_only(wanted.percent, wanted.margin)
-  looseness = F64.from_bits(repeated(3, 50).looseness(scenario, 50, range))
-  expect (looseness > 1.0) == not range.is_tight(wanted.margin)
-}
-
-// The bits of a negative float or a NaN are above infinity's, and would pass for the loosest.
-test "a looseness is a finite float that isn't negative" (
-  results: List<People>,
-  scenario: Scenario,
-  trials: TrialCount,
-  range: Range?,
-) {
-  expect tally_of(results).looseness(scenario, trials, range) < F64.infinity().bits()
 }
 
 test "the village's estimates are within the wanted margin of a long run at least 93 times in 100" {
