@@ -62,13 +62,13 @@ pub fn Board.can_issue(self) -> Bool {
   claim result
     == (not @series.has_stopped()
       and @issued < min(@series.scenario.max_trials, 2 * @series.results.size + 60)
-      and not stopping.is_spent(@series.scenario, @issued, @followed))
+      and not stopping.is_out_of_cases_spec(@series.scenario, @issued, @followed))
   claim if @series.has_stopped() { not result }
 
   @series.needs(@issued + 1)
     and @issued < @series.scenario.max_trials
     and @issued < 2 * @series.results.size + first_lead
-    and not @series.scenario.is_out_of_cases(@issued, @followed)
+    and not stopping.is_out_of_cases(@series.scenario, @issued, @followed)
 }
 
 // Trials that are still out count too, or every idle worker would rush to the same scenario.

@@ -17,8 +17,6 @@ pub data Range { low: People, enough: People, high: People? }
 // How far its further end is from enough, or none if it has no upper end.
 pub fn Range.reach(self) -> Int? { max(@enough - @low, (try @high) - @enough) }
 
-pub fn Range.is_tight(self, margin: People) -> Bool { @reach() is some(beds) and beds <= margin }
-
 // In how many of the trials this many beds sufficed.
 pub spec fn times_sufficed(results: [People], beds: Int) -> Int {
   results.count(needed => needed <= beds)
@@ -69,8 +67,9 @@ pub spec fn Range.is_of(self, results: [People], percent: Int) -> Bool {
     }
 }
 
-// The range of these results has an upper end, and neither end is too far from enough.
-pub spec fn is_met(wanted: Cover, results: [People]) -> Bool {
+// The range of these results has an upper end, and neither end is too far from enough. It's what
+// stopping.is_range_tight_spec says of a Range, but said of the results themselves.
+pub spec fn has_tight_range(wanted: Cover, results: [People]) -> Bool {
   k = place_of_enough(results.size, wanted.percent)
   d = three_errors(results.size, wanted.percent)
   k + d <= results.size

@@ -44,11 +44,3 @@ test "after every trial, the range is what sorting by hand gives" (
     expect ranking.range(percent) == range_by_hand(results, percent)
   }
 }
-
-test "a range is tight only if it has both ends, and each is near enough" {
-  expect Range { low: 38, enough: 40, high: 42 }.is_tight(2)
-  expect Range { low: 40, enough: 40, high: 40 }.is_tight(0)
-  expect not Range { low: 37, enough: 40, high: 40 }.is_tight(2)
-  expect not Range { low: 40, enough: 40, high: 43 }.is_tight(2)
-  expect not Range { low: 40, enough: 40, high: none }.is_tight(1_000_000)
-}

@@ -63,11 +63,11 @@ pub fn range_by_hand(results: [People], percent: Int) -> Range {
   Range { low, enough: in_order[k - 1], high: in_order.get(k + d - 1) }
 }
 
-fn is_mean_tight(scenario: Scenario, tally: Tally) -> Bool {
+fn settles_on_mean_alone(scenario: Scenario, tally: Tally) -> Bool {
   scenario.margin is none or tally.verdict(Scenario { ..scenario, cover: none }) == :settled
 }
 
-fn is_covered_by_hand(scenario: Scenario, results: [People]) -> Bool {
+fn is_range_tight_by_hand(scenario: Scenario, results: [People]) -> Bool {
   wanted = scenario.cover else return true
   Range { low, enough, high: some(high) } = range_by_hand(results, wanted.percent) else return false
   enough - low <= wanted.margin and high - enough <= wanted.margin
@@ -79,8 +79,8 @@ pub fn results_alone(scenario: Scenario) -> List<People> {
   while results.size < scenario.max_trials {
     if results.size >= 30 and scenario.max_cases is some(limit) and cases >= limit { break }
     if results.size >= 30
-        and is_mean_tight(scenario, tally)
-        and is_covered_by_hand(scenario, results) {
+        and settles_on_mean_alone(scenario, tally)
+        and is_range_tight_by_hand(scenario, results) {
       break
     }
 

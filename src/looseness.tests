@@ -13,7 +13,7 @@ test "with no trials out, a range is looser than 1 just when it isn't tight" (
 ) {
   scenario = range_only(wanted.percent, wanted.margin)
   looseness = F64.from_bits(after(50, scenario, repeated(3, 50), range))
-  expect (looseness > 1.0) == not range.is_tight(wanted.margin)
+  expect (looseness > 1.0) == not stopping.is_range_tight(scenario, range)
 }
 
 // The bits of a negative float or a NaN are above infinity's, and would pass for the loosest.

@@ -2,7 +2,9 @@
 // strictly by trial number, and the stopping rule is asked after each one.
 import ./clinic { Model, People, Trial, true_beds, true_cases }
 import ./cover { Range, Ranking }
-import ./stopping { Scenario, Tally, Verdict, is_precise }
+import ./stopping {
+  Scenario, Tally, Verdict, is_mean_tight_spec, is_out_of_cases_spec, is_range_tight_spec,
+}
 
 pub spec fn sum_of_squares(results: [People]) -> Int { results.sum(beds => beds * beds) }
 
@@ -11,16 +13,18 @@ pub spec fn cases_up_to(model: Model, last: Int) -> Int {
   if last <= 0 { 0 } else { cases_up_to(model, last - 1) + true_cases(model, last) }
 }
 
-// All that the scenario asks for is tight, in these same results.
+// There are at least 30 results, and all that the scenario asks for is tight in them.
 pub spec fn is_settled(scenario: Scenario, results: [People]) -> Bool {
-  is_precise(scenario, results.size, results.sum(), sum_of_squares(results))
-    and if scenario.cover is some(wanted) { cover.is_met(wanted, results) } else { true }
+  results.size >= 30
+    and is_mean_tight_spec(scenario, results.size, results.sum(), sum_of_squares(results))
+    and if scenario.cover is some(wanted) { cover.has_tight_range(wanted, results) } else { true }
 }
 
-pub spec fn is_enough(scenario: Scenario, results: [People]) -> Bool {
+// The whole stopping rule, said of the results alone. Series.verdict is proved to follow it.
+pub spec fn should_stop(scenario: Scenario, results: [People]) -> Bool {
   results.size >= scenario.max_trials
     or is_settled(scenario, results)
-    or stopping.is_spent(scenario, results.size, cases_up_to(scenario.model, results.size))
+    or is_out_of_cases_spec(scenario, results.size, cases_up_to(scenario.model, results.size))
 }
 
 data Finished { beds: People, cases: People }
@@ -55,11 +59,11 @@ pub type Series {
   }
   claim (@range is none) == (@scenario.cover is none or @results.is_empty())
 
-  // The run never goes past the first point at which it's enough.
-  claim every size in 0..@results.size { not is_enough(@scenario, @results[..size]) }
+  // The run never goes past the first point at which it should stop.
+  claim every size in 0..@results.size { not should_stop(@scenario, @results[..size]) }
 
   // A result doesn't wait once its turn has come.
-  claim is_enough(@scenario, @results) or not @early.has(@results.size + 1)
+  claim should_stop(@scenario, @results) or not @early.has(@results.size + 1)
 
 pub fn Series.new(scenario: Scenario) -> Series {
   claim result.scenario == scenario and result.results.is_empty()
@@ -69,9 +73,9 @@ pub fn Series.new(scenario: Scenario) -> Series {
 
 // Returns none while more trials are needed.
 pub fn Series.verdict(self) -> Verdict? {
-  claim (result is not none) == is_enough(@scenario, @results)
+  claim (result is not none) == should_stop(@scenario, @results)
   claim (result == :settled) == is_settled(@scenario, @results)
-  claim if result == :settled { stopping.is_covered(@scenario, @range) }
+  claim if result == :settled { is_range_tight_spec(@scenario, @range) }
 
   @tally.verdict(@scenario, @range, @cases)
 }
@@ -135,7 +139,7 @@ pub proof fn out_of_cases_is_earned(series: Series) {
     and cases_up_to(scenario.model, trials) >= limit
     and (trials == 30 or cases_up_to(scenario.model, trials - 1) < limit)
   claim (scenario.margin is some(wanted) and series.tally.margin(scenario.model) > wanted)
-    or (scenario.cover is some(wanted) and not cover.is_met(wanted, series.results))
+    or (scenario.cover is some(wanted) and not cover.has_tight_range(wanted, series.results))
 
   stopping.cut_short_is_loose(series.tally, scenario, series.range, series.cases)
 }

@@ -1,5 +1,9 @@
 // When a scenario has had enough trials. The rule sees only the results of trials 1 to N and the
 // cases that they followed, and uses whole numbers so that no rounding can move the stopping point.
+//
+// Each of its conditions is written twice: as code, and as a spec with the same name and `_spec`,
+// which the claims use. The specs spell out their own numbers and call none of the code, so that
+// one slip can't change both.
 import ./clinic { Hundredths, Model, People }
 import ./cover { Cover, Range }
 
@@ -26,14 +30,6 @@ pub data Scenario {
   max_trials: MaxTrials,
   max_cases: MaxCases? = none,
 } where margin is not none or cover is not none
-
-// Whether this many trials, which have followed this many cases, use up the limit on cases.
-pub fn Scenario.is_out_of_cases(self, trials: TrialCount, cases: Int) -> Bool {
-  trials >= min_trials and @max_cases is some(limit) and cases >= limit
-}
-
-// Why a scenario stopped.
-pub type Verdict = settled | out_of_trials | out_of_cases
 
 // The sums of some trials' results.
 pub type Tally {
@@ -68,61 +64,25 @@ pub fn Tally.scatter(self, model: Model) -> i128 {
 // Divide the scatter by this to get the square of the standard error.
 fn Tally.divisor(self) -> Int { @count * @count * (@count - 1) }
 
-// Says that 1.96 * sqrt(variance / count) is at most `margin` hundredths, with both sides squared
-// and the divisions multiplied out.
-pub spec fn is_within(model: Model, margin: Int, count: Int, total: Int, squares: Int) -> Bool {
-  surge = (model.population * model.admitted_percent + 99) / 100
-  196 * 196 * (count * (squares + surge * surge) - total * total)
-    <= margin * margin * (count * count * (count - 1))
-}
-
-pub spec fn is_precise(scenario: Scenario, count: Int, total: Int, squares: Int) -> Bool {
-  wanted = scenario.margin else return count >= 30
-  count >= 30 and is_within(scenario.model, wanted.units, count, total, squares)
-}
-
-// The scenario doesn't ask for cover, or this range is as tight as it asks.
-pub spec fn is_covered(scenario: Scenario, range: Range?) -> Bool {
-  wanted = scenario.cover else return true
-  range is some(Range { low, enough, high: some(high) })
-    and enough - low <= wanted.margin
-    and high - enough <= wanted.margin
-}
-
-// There's a limit on cases, and it's reached, but not before the first 30 trials are done.
-pub spec fn is_spent(scenario: Scenario, count: Int, cases: Int) -> Bool {
-  limit = scenario.max_cases else return false
-  count >= 30 and cases >= limit
-}
-
-fn Tally.is_tight(self, model: Model, wanted: Margin) -> Bool {
-  margin = i128(wanted.units)
-  z_hundredths * z_hundredths * @scatter(model) <= margin * margin * @divisor()
-}
-
-// Returns none if the scenario needs more trials. `range` is that of the same trials, if the
-// scenario asks for cover and has any, and `cases` is how many they followed.
-pub fn Tally.verdict(self, scenario: Scenario, range: Range? = none, cases: Int = 0) -> Verdict? {
-  claim (result == :settled)
-    == (is_precise(scenario, @count, @total, @squares) and is_covered(scenario, range))
-  claim (result == :out_of_trials) == (result != :settled and @count >= scenario.max_trials)
-  claim (result is none)
-    == (result != :settled
-      and @count < scenario.max_trials
-      and not is_spent(scenario, @count, cases))
-
-  waits_for_mean = scenario.margin is some(margin) and not @is_tight(scenario.model, margin)
-  waits_for_range = scenario.cover is some(wanted) and range?.is_tight(wanted.margin) != true
-  if @count >= min_trials and not waits_for_mean and not waits_for_range { return :settled }
-  if @count >= scenario.max_trials { return :out_of_trials }
-  if scenario.is_out_of_cases(@count, cases) { :out_of_cases } else { none }
-}
-
 pub fn Tally.mean(self) -> Hundredths {
   require @count > 0
   claim 2 * (result.units * @count - 100 * @total).abs() <= @count
 
   Hundredths.from_ratio(@total, @count, :half_up) else panic("a mean is at most the population")
+}
+
+// The spec of Tally.margin. It says that 1.96 * sqrt(variance / count) is at most `margin`
+// hundredths, with both sides squared and the divisions multiplied out.
+pub spec fn margin_at_most_spec(
+  model: Model,
+  margin: Int,
+  count: Int,
+  total: Int,
+  squares: Int,
+) -> Bool {
+  surge = (model.population * model.admitted_percent + 99) / 100
+  196 * 196 * (count * (squares + surge * surge) - total * total)
+    <= margin * margin * (count * count * (count - 1))
 }
 
 // The 95% margin of the mean. It's rounded up, so it never looks tighter than it is.
@@ -131,29 +91,89 @@ pub fn Tally.margin(self, model: Model) -> Hundredths {
   claim never panics
 
   // It's wide enough, and a hundredth less wouldn't be.
-  claim result >= 0 and is_within(model, result.units, @count, @total, @squares)
-  claim result == 0 or not is_within(model, result.units - 1, @count, @total, @squares)
+  claim result >= 0 and margin_at_most_spec(model, result.units, @count, @total, @squares)
+  claim result == 0 or not margin_at_most_spec(model, result.units - 1, @count, @total, @squares)
 
   square = Int((z_hundredths * z_hundredths * @scatter(model) + @divisor() - 1) / @divisor())
   root = square.isqrt()
   Hundredths.units(if root * root < square { root + 1 } else { root })
 }
 
+// The scenario doesn't wait for its mean, or the mean's margin is within the one that it wants.
+pub spec fn is_mean_tight_spec(scenario: Scenario, count: Int, total: Int, squares: Int) -> Bool {
+  wanted = scenario.margin else return true
+  margin_at_most_spec(scenario.model, wanted.units, count, total, squares)
+}
+
+fn is_mean_tight(scenario: Scenario, tally: Tally) -> Bool {
+  wanted = scenario.margin else return true
+  margin = i128(wanted.units)
+  z_hundredths * z_hundredths * tally.scatter(scenario.model) <= margin * margin * tally.divisor()
+}
+
+// The scenario doesn't ask for cover, or this range is as tight as it asks.
+pub spec fn is_range_tight_spec(scenario: Scenario, range: Range?) -> Bool {
+  wanted = scenario.cover else return true
+  range is some(Range { low, enough, high: some(high) })
+    and enough - low <= wanted.margin
+    and high - enough <= wanted.margin
+}
+
+pub fn is_range_tight(scenario: Scenario, range: Range?) -> Bool {
+  wanted = scenario.cover else return true
+  range?.reach() is some(beds) and beds <= wanted.margin
+}
+
+// There's a limit on cases, and these trials have reached it, but not before there are 30 of them.
+pub spec fn is_out_of_cases_spec(scenario: Scenario, trials: Int, cases: Int) -> Bool {
+  limit = scenario.max_cases else return false
+  trials >= 30 and cases >= limit
+}
+
+pub fn is_out_of_cases(scenario: Scenario, trials: TrialCount, cases: Int) -> Bool {
+  trials >= min_trials and scenario.max_cases is some(limit) and cases >= limit
+}
+
+// Why a scenario stopped.
+pub type Verdict = settled | out_of_trials | out_of_cases
+
+// Returns none if the scenario needs more trials. `range` is that of the same trials, if the
+// scenario asks for cover and has any, and `cases` is how many they followed.
+pub fn Tally.verdict(self, scenario: Scenario, range: Range? = none, cases: Int = 0) -> Verdict? {
+  claim (result == :settled)
+    == (@count >= 30
+      and is_mean_tight_spec(scenario, @count, @total, @squares)
+      and is_range_tight_spec(scenario, range))
+  claim (result == :out_of_trials) == (result != :settled and @count >= scenario.max_trials)
+  claim (result is none)
+    == (result != :settled
+      and @count < scenario.max_trials
+      and not is_out_of_cases_spec(scenario, @count, cases))
+
+  if @count >= min_trials and is_mean_tight(scenario, self) and is_range_tight(scenario, range) {
+    return :settled
+  }
+
+  if @count >= scenario.max_trials { return :out_of_trials }
+  if is_out_of_cases(scenario, @count, cases) { :out_of_cases } else { none }
+}
+
 // Nobody is told that an estimate has settled, and shown a margin wider than they asked for.
 pub proof fn settled_is_tight(tally: Tally, scenario: Scenario, range: Range?, cases: Int) {
   require tally.verdict(scenario, range, cases) == :settled
   claim if scenario.margin is some(wanted) { tally.margin(scenario.model) <= wanted }
-  claim is_covered(scenario, range)
+  claim is_range_tight_spec(scenario, range)
 
   if scenario.margin is some(wanted) {
-    wider_is_within(scenario.model, wanted.units, tally.margin(scenario.model).units - 1, tally)
+    wider_holds_too(scenario.model, wanted.units, tally.margin(scenario.model).units - 1, tally)
   }
 }
 
-proof fn wider_is_within(model: Model, margin: Int, wider: Int, tally: Tally) {
+proof fn wider_holds_too(model: Model, margin: Int, wider: Int, tally: Tally) {
   require tally.count > 1, margin >= 0
-  claim if margin <= wider and is_within(model, margin, tally.count, tally.total, tally.squares) {
-    is_within(model, wider, tally.count, tally.total, tally.squares)
+  claim if margin <= wider
+      and margin_at_most_spec(model, margin, tally.count, tally.total, tally.squares) {
+    margin_at_most_spec(model, wider, tally.count, tally.total, tally.squares)
   }
 }
 
@@ -162,7 +182,7 @@ proof fn wider_is_within(model: Model, margin: Int, wider: Int, tally: Tally) {
 pub proof fn cut_short_is_loose(tally: Tally, scenario: Scenario, range: Range?, cases: Int) {
   require tally.verdict(scenario, range, cases) is some(:out_of_trials | :out_of_cases)
   claim (scenario.margin is some(wanted) and tally.margin(scenario.model) > wanted)
-    or not is_covered(scenario, range)
+    or not is_range_tight_spec(scenario, range)
 }
 
 // Results that are all alike don't pass for certainty, unless nobody can need a bed.

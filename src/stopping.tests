@@ -53,6 +53,14 @@ test "the limit on cases stops a scenario from its 30th trial on, if nothing els
   expect repeated(0, 30).verdict(village_scenario(0.1), cases: cases) is none
 }
 
+test "a range is tight only if it has both ends, and each is near enough" {
+  expect is_range_tight(range_only(75, 2), Range { low: 38, enough: 40, high: 42 })
+  expect is_range_tight(range_only(75, 0), Range { low: 40, enough: 40, high: 40 })
+  expect not is_range_tight(range_only(75, 2), Range { low: 37, enough: 40, high: 40 })
+  expect not is_range_tight(range_only(75, 2), Range { low: 40, enough: 40, high: 43 })
+  expect not is_range_tight(range_only(75, 1_000_000), Range { low: 40, enough: 40, high: none })
+}
+
 test "with cover, the mean and the range both have to be tight, from the 30th trial on" {
   scenario = with_cover(village_scenario(0.1, 400), 75, 1)
   tight = Range { low: 3, enough: 4, high: 5 }
