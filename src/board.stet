@@ -11,7 +11,10 @@ pub type Board {
   pub readonly series: Series,
   pub readonly issued: TrialCount = 0,         // trials 1 to this one have been handed out
   pub readonly open: Map<Int, Trial> = Map(),  // as last saved, by trial number
-  pub readonly followed: Int = 0,              // the cases in all trials handed out, as last saved
+
+  // The cases in all trials handed out, as last saved. This depends on the workers' speed, so it
+  // may hold back a new trial, but only the series' counted_cases may decide an estimate.
+  pub readonly saved_cases: Int = 0,
 }
   // No trial is forgotten: each one that was handed out stays open for as long as it's needed.
   claim every number: Int {
@@ -27,13 +30,13 @@ pub type Board {
 
   // No case is counted twice, however many workers report it.
   claim @series.has_stopped()
-    or @followed + @open.values().sum(saved => saved.cases_left())
+    or @saved_cases + @open.values().sum(saved => saved.cases_left())
       == cases_up_to(@series.scenario.model, @issued)
 
   // Saved progress never goes backward.
   claim every method {
     every number, saved in old @open {
-      if @open.has(number) { @open[number].steps() >= saved.steps() }
+      if @open.has(number) { @open[number].cases() >= saved.cases() }
     }
   }
 
@@ -43,7 +46,7 @@ pub spec fn Board.carries_on_from(self, earlier: Board) -> Bool {
     and @issued >= earlier.issued
     and every number, saved in @open {
       number > earlier.issued
-        or (earlier.open.has(number) and saved.steps() >= earlier.open[number].steps())
+        or (earlier.open.has(number) and saved.cases() >= earlier.open[number].cases())
     }
 }
 
@@ -62,13 +65,13 @@ pub fn Board.can_issue(self) -> Bool {
   claim result
     == (not @series.has_stopped()
       and @issued < min(@series.scenario.max_trials, 2 * @series.results.size + 60)
-      and not stopping.is_out_of_cases_spec(@series.scenario, @issued, @followed))
+      and not stopping.is_out_of_cases_spec(@series.scenario, @issued, @saved_cases))
   claim if @series.has_stopped() { not result }
 
   @series.needs(@issued + 1)
     and @issued < @series.scenario.max_trials
     and @issued < 2 * @series.results.size + first_lead
-    and not stopping.is_out_of_cases(@series.scenario, @issued, @followed)
+    and not stopping.is_out_of_cases(@series.scenario, @issued, @saved_cases)
 }
 
 // Trials that are still out count too, or every idle worker would rush to the same scenario.
@@ -95,18 +98,18 @@ pub fn Board.save(edit self, trial: Trial) {
   claim @series.scenario == old @series.scenario
 
   // This trial's progress is kept unless it's no longer needed, and no closed trial reopens.
-  claim every number, saved in @open { saved.steps() >= (old @open)[number].steps() }
+  claim every number, saved in @open { saved.cases() >= (old @open)[number].cases() }
   claim if @open.get(trial.number) is some(saved) {
-    saved.steps() >= trial.steps() and not trial.is_finished()
+    saved.cases() >= trial.cases() and not trial.is_finished()
   }
 
   edit saved = @open.get(trial.number) else return
-  @followed += max(trial.steps() - saved.steps(), 0)
+  @saved_cases += max(trial.cases() - saved.cases(), 0)
   if trial.is_finished() {
     @open.swap_remove(trial.number)
     @series.record(trial)
     if @series.has_stopped() { @open.clear() }
-  } else if trial.steps() > saved.steps() {
+  } else if trial.cases() > saved.cases() {
     saved = trial
   }
 }

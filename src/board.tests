@@ -14,8 +14,8 @@ fn board_with(
 
 test "only progress that's further along is saved" {
   var board = board_with(1)
-  for steps in [10, 40, 20] { board.save(trial_after(Size(steps), 1)) }
-  expect board.open[1].steps() == 40
+  for cases in [10, 40, 20] { board.save(trial_after(Size(cases), 1)) }
+  expect board.open[1].cases() == 40
 }
 
 test "a finished trial closes, and a late checkpoint doesn't reopen it" {
@@ -49,9 +49,9 @@ test "no more than the most trials allowed are handed out" {
 
 test "no new trial goes out once the saved cases reach the limit, counting each once" {
   var board = board_with(30, max_cases: 100)
-  for steps in [20, 60, 60] { board.save(trial_after(Size(steps), 5)) }
-  for steps in [30, 10, 39, 39] { board.save(trial_after(Size(steps), 9)) }
-  expect board.followed == 99 and board.can_issue()
+  for cases in [20, 60, 60] { board.save(trial_after(Size(cases), 5)) }
+  for cases in [30, 10, 39, 39] { board.save(trial_after(Size(cases), 9)) }
+  expect board.saved_cases == 99 and board.can_issue()
 
   // The trials that are out are still waited for.
   board.save(trial_after(40, 9))

@@ -1,5 +1,5 @@
 // The toy model: an outbreak in a town, followed week by week. A trial's result is the number of
-// clinic beds needed in its busiest week. One step of work follows one case, so an outbreak that
+// clinic beds needed in its busiest week. Work is counted in cases followed, so an outbreak that
 // dies out is quick to compute, and a large one is slow.
 import random
 
@@ -25,17 +25,17 @@ pub data Model {
 // The beds that would be needed, on average, if the whole town fell ill in the same week.
 pub fn Model.surge_beds(self) -> People { (@population * @admitted_percent).ceil_div(100) }
 
-// An outbreak between two steps. The generator is part of it, so that a resumed trial draws the
+// An outbreak between two cases. The generator is part of it, so that a resumed trial draws the
 // numbers that it would have drawn anyway.
 type Outbreak {
   rng: random.Rng,
   susceptible: People,
   incubating: People = 0,  // next week's cases
   sick: People,            // this week's cases that haven't been followed yet
-  followed: People = 0,
-  beds: People = 0,  // in use this week
+  cases: People = 0,       // followed so far
+  beds: People = 0,        // in use this week
   peak: People = 0,
-} where susceptible + incubating + sick + followed <= max_population, beds <= followed
+} where susceptible + incubating + sick + cases <= max_population, beds <= cases
 
 fn Outbreak.start(model: Model, number: Int) -> Outbreak {
   Outbreak {
@@ -46,7 +46,7 @@ fn Outbreak.start(model: Model, number: Int) -> Outbreak {
 }
 
 // Returns true `times` in `out_of`. A remainder of 64 bits is even to within one part in 10^10, and
-// needs no retries, so a step provably ends.
+// needs no retries, so following a case provably ends.
 fn happens(edit rng: random.Rng, times: Size, out_of: Size) -> Bool {
   require out_of > 0
 
@@ -56,7 +56,7 @@ fn happens(edit rng: random.Rng, times: Size, out_of: Size) -> Bool {
 fn Outbreak.after_next_case(self, model: Model) -> Outbreak {
   require @sick > 0
   claim never panics
-  claim result.followed == @followed + 1
+  claim result.cases == @cases + 1
 
   var rng = @rng, infected = 0
   for _ in 0..contacts {
@@ -75,14 +75,14 @@ fn Outbreak.after_next_case(self, model: Model) -> Outbreak {
     susceptible: @susceptible - infected,
     incubating: if week_ends { 0 } else { incubating },
     sick: if week_ends { incubating } else { @sick - 1 },
-    followed: @followed + 1,
+    cases: @cases + 1,
     beds: if week_ends { 0 } else { beds },
     peak: max(@peak, beds),
   }
 }
 
 spec fn final_peak(model: Model, outbreak: Outbreak) -> Int {
-  decreases max_population - outbreak.followed
+  decreases max_population - outbreak.cases
 
   if outbreak.sick == 0 {
     outbreak.peak
@@ -96,27 +96,27 @@ pub spec fn true_beds(model: Model, number: Int) -> Int {
   final_peak(model, Outbreak.start(model, number))
 }
 
-spec fn final_followed(model: Model, outbreak: Outbreak) -> Int {
-  decreases max_population - outbreak.followed
-  claim result >= outbreak.followed
+spec fn final_cases(model: Model, outbreak: Outbreak) -> Int {
+  decreases max_population - outbreak.cases
+  claim result >= outbreak.cases
 
   if outbreak.sick == 0 {
-    outbreak.followed
+    outbreak.cases
   } else {
-    final_followed(model, outbreak.after_next_case(model))
+    final_cases(model, outbreak.after_next_case(model))
   }
 }
 
 // How many cases it follows on the way.
 pub spec fn true_cases(model: Model, number: Int) -> Int {
-  final_followed(model, Outbreak.start(model, number))
+  final_cases(model, Outbreak.start(model, number))
 }
 
 // A trial at any stage. A copy is a complete checkpoint, which any worker can resume.
 pub type Trial { pub readonly model: Model, pub readonly number: Int, outbreak: Outbreak }
   // However it was paused and copied, it is still on its way to the same result.
   claim final_peak(@model, @outbreak) == true_beds(@model, @number)
-  claim final_followed(@model, @outbreak) == true_cases(@model, @number)
+  claim final_cases(@model, @outbreak) == true_cases(@model, @number)
 
 pub fn Trial.start(model: Model, number: Int) -> Trial {
   claim result.model == model and result.number == number
@@ -125,14 +125,14 @@ pub fn Trial.start(model: Model, number: Int) -> Trial {
 }
 
 // The cases that it has followed so far.
-pub fn Trial.steps(self) -> People {
+pub fn Trial.cases(self) -> People {
   claim result <= true_cases(@model, @number)
   claim if @is_finished() { result == true_cases(@model, @number) }
 
-  @outbreak.followed
+  @outbreak.cases
 }
 
-pub spec fn Trial.cases_left(self) -> Int { true_cases(@model, @number) - @steps() }
+pub spec fn Trial.cases_left(self) -> Int { true_cases(@model, @number) - @cases() }
 
 pub fn Trial.is_finished(self) -> Bool { @outbreak.sick == 0 }
 
@@ -144,10 +144,10 @@ pub fn Trial.beds(self) -> People? {
   if @is_finished() { @outbreak.peak } else { none }
 }
 
-// Takes up to `budget` steps, and returns how many it took.
+// Follows up to `budget` more cases, and returns how many it followed.
 pub fn Trial.advance(edit self, budget: Size) -> ignorable Size {
   claim @model == old @model and @number == old @number
-  claim @steps() == (old self).steps() + result
+  claim @cases() == (old self).cases() + result
   claim result == budget or (result < budget and @is_finished())
 
   var taken = 0

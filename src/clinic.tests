@@ -36,16 +36,16 @@ test "a trial gives the plain model's result, wherever it pauses" (
 ) {
   model = Model { population: 300, first_cases: 2, spread, admitted_percent, seed }
   var trial = Trial.start(model, number)
-  for steps in pauses { trial.advance(steps) }
+  for cases in pauses { trial.advance(cases) }
   trial.advance(300)
   (beds, cases) = plain_trial(model, number)
-  expect trial.beds() == beds and trial.steps() == cases
+  expect trial.beds() == beds and trial.cases() == cases
 }
 
 test "an unfinished trial has no result" {
   var trial = Trial.start(Model { ..village, first_cases: 5 }, 1)
   expect trial.advance(4) == 4
-  expect trial.steps() == 4 and trial.beds() is none
+  expect trial.cases() == 4 and trial.beds() is none
 }
 
 test "outbreaks whose results are certain" {
@@ -57,7 +57,7 @@ test "outbreaks whose results are certain" {
 test "with a spread of 0.5, a case leads to two cases in all, on average" {
   model = Model { ..village, population: 1_000_000, spread: 0.5 }
   var cases = 0
-  for number in 1..=4000 { cases += finished_trial(model, number).steps() }
+  for number in 1..=4000 { cases += finished_trial(model, number).cases() }
   expect 7600 <= cases <= 8400
 }
 
@@ -69,10 +69,10 @@ test "many trials average to the mean that the model's probabilities give" {
   expect (mean - true_mean(model)).abs() < 3.0 * standard_error
 }
 
-test "a trial takes at least a step for each bed, so a busy one is never quick" {
+test "a trial follows at least one case for each bed, so a busy one is never quick" {
   for number in 1..=200 {
     trial = finished_trial(village, number)
-    expect trial.beds() is some(beds) and beds <= trial.steps()
+    expect trial.beds() is some(beds) and beds <= trial.cases()
   }
 }
 

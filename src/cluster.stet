@@ -10,7 +10,7 @@ import ./worker { Worker }
 
 pub type WorkerCount = Int where 1 <= it <= 1000, "has to be from 1 to 1,000"
 
-// Steps in a tick.
+// The cases that a worker follows in a tick.
 pub type Speed = Int where 1 <= it <= 1_000_000, "has to be from 1 to 1,000,000"
 
 // A node has to stay up for long enough to save some work, now and then.

@@ -75,7 +75,7 @@ test "a scenario gets no new trial once its finished ones have followed the limi
   scenario = Scenario { ..village_scenario(0.01), max_cases: 3000 }
   var cases = 0
   _ = run([scenario], Setup { ..ordinary, seed }, (_, event) => {
-    if event is :finished(_, job) { cases += job.trial.steps() }
+    if event is :finished(_, job) { cases += job.trial.cases() }
     if event is :issued(_, _) { expect cases < 3000 }
   })
 
@@ -180,7 +180,7 @@ test "a worker that crashes loses its work, and holds and sends nothing while it
     for event in events {
       :worker_crashed(worker, until) = event else continue
       back_at[worker - 1] = until
-      if before.machines[worker - 1].worker.jobs.any(job => job.trial.steps() > 0) {
+      if before.machines[worker - 1].worker.jobs.any(job => job.trial.cases() > 0) {
         lost_work += 1
       }
     }
@@ -202,12 +202,12 @@ fn offer_to_newcomer(cluster: Cluster) -> List<(Int, Int)> {
   progress(coordinator.receive(cluster.now, Status { worker: 99, jobs: [] }).jobs)
 }
 
-// `open` has each open trial's number and its saved steps, in order.
+// `open` has each open trial's number and its saved cases, in order.
 data SavedWork { results: List<People>, open: List<(Int, Int)> }
 
 fn saved_work(cluster: Cluster) -> SavedWork {
   board = cluster.coordinator.boards[0]
-  open = board.open.map((number, saved) => (number, Int(saved.steps())))
+  open = board.open.map((number, saved) => (number, Int(saved.cases())))
   SavedWork { results: board.series.results, open: open.sorted() }
 }
 
@@ -269,6 +269,6 @@ test "each worker works at its own speed" {
   })
 
   for _ in 0..3 { _ = cluster.tick() }
-  expect cluster.machines.map(machine => Int(machine.worker.jobs[0].trial.steps()))
+  expect cluster.machines.map(machine => Int(machine.worker.jobs[0].trial.cases()))
     == [1, 14, 27, 40]
 }

@@ -94,7 +94,7 @@ spec fn is_as_saved(boards: [Board], job: Job) -> Bool {
 spec fn has_saved(boards: [Board], job: Job) -> Bool {
   if is_open(boards, job.id()) {
     not job.trial.is_finished()
-      and boards[job.scenario].open[job.trial.number].steps() >= job.trial.steps()
+      and boards[job.scenario].open[job.trial.number].cases() >= job.trial.cases()
   } else {
     true
   }

@@ -10,7 +10,7 @@ fn one_scenario() -> Coordinator {
   Coordinator([Scenario { ..village_scenario(1), model: stricken }], batch: 2)
 }
 
-// Each pair, in and out, is a trial's number and its steps.
+// Each pair, in and out, is a trial's number and its cases.
 fn Coordinator.hear(
   edit self,
   now: Tick,
@@ -18,7 +18,7 @@ fn Coordinator.hear(
   trials: [(Int, Size)],
 ) -> List<(Int, Int)> {
   @tick(now)
-  jobs = trials.map(((number, steps)) => Job { scenario: 0, trial: trial_after(steps, number) })
+  jobs = trials.map(((number, cases)) => Job { scenario: 0, trial: trial_after(cases, number) })
   progress(@receive(now, Status { worker, jobs }).jobs)
 }
 
@@ -103,7 +103,7 @@ test "every trial in a status is saved, even in the largest batch" {
   _ = coordinator.hear(0, 1, [])
   _ = coordinator.hear(1, 1, List.filled_by(60, at => (at + 1, Size(60))))
   reported = List.filled_by(100, at => (at + 61, Size(at % 59 + 1)))
-  expect coordinator.hear(2, 1, reported) == reported.map(((number, steps)) => (number, Int(steps)))
+  expect coordinator.hear(2, 1, reported) == reported.map(((number, cases)) => (number, Int(cases)))
 }
 
 test "a worker ignores the coordinator's older orders, if they arrive last" {

@@ -10,14 +10,14 @@ pub type Event =
   | worker_crashed(WorkerId, back_at: Tick)
   | coordinator_crashed(back_at: Tick)
 
-pub data Counts { crashes: Int = 0, inherited: Int = 0, inherited_steps: Int = 0 }
+pub data Counts { crashes: Int = 0, inherited: Int = 0, inherited_cases: Int = 0 }
 
 pub fn Counts.add(edit self, event: Event) {
   match event {
     :worker_crashed(_, _) | :coordinator_crashed(_) => @crashes += 1
     :inherited(_, job) => {
       @inherited += 1
-      @inherited_steps += job.trial.steps()
+      @inherited_cases += job.trial.cases()
     }
     :issued(_, _) | :finished(_, _) | :went_silent(_) | :stopped(_, _) => {}
   }

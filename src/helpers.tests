@@ -26,7 +26,7 @@ pub fn beds_of(model: Model, number: Int) -> People {
   finished_trial(model, number).beds() else panic("nobody falls ill twice")
 }
 
-pub fn cases_of(model: Model, number: Int) -> Int { finished_trial(model, number).steps() }
+pub fn cases_of(model: Model, number: Int) -> Int { finished_trial(model, number).cases() }
 
 pub fn village_scenario(margin: Margin, max_trials: MaxTrials = 1000) -> Scenario {
   Scenario { name: "village", model: village, margin, max_trials }
@@ -86,7 +86,7 @@ pub fn results_alone(scenario: Scenario) -> List<People> {
 
     trial = finished_trial(scenario.model, results.size + 1)
     beds = trial.beds() else panic("nobody falls ill twice")
-    cases += trial.steps()
+    cases += trial.cases()
     results.push(beds)
     tally = tally.plus(beds)
   }
@@ -94,16 +94,16 @@ pub fn results_alone(scenario: Scenario) -> List<People> {
   results
 }
 
-// Everyone is ill from the start, so each of its trials takes exactly 60 steps.
+// Everyone is ill from the start, so each of its trials follows exactly 60 cases.
 pub const stricken = Model { ..village, first_cases: 60 }
 
-pub fn trial_after(steps: Size, number: Int) -> Trial {
+pub fn trial_after(cases: Size, number: Int) -> Trial {
   var trial = Trial.start(stricken, number)
-  trial.advance(steps)
+  trial.advance(cases)
   trial
 }
 
-// Each job's trial number, and how many steps it has taken.
+// Each job's trial number, and how many cases it has followed.
 pub fn progress(jobs: [Job]) -> List<(Int, Int)> {
-  jobs.map(job => (job.trial.number, Int(job.trial.steps())))
+  jobs.map(job => (job.trial.number, Int(job.trial.cases())))
 }

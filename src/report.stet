@@ -81,7 +81,7 @@ pub fn summary(cluster: Cluster) -> Text {
     trials: {issued} handed out, {used} used
     messages: {network.sent} sent, {network.lost} lost, {network.repeated} repeated
     crashes: {counts.crashes}
-    inherited: {counts.inherited} {times}, with {counts.inherited_steps} cases already done
+    inherited: {counts.inherited} {times}, with {counts.inherited_cases} cases already done
     """
 }
 
@@ -94,9 +94,9 @@ pub fn describe(event: Event, scenarios: [Scenario]) -> Text {
   line = match event {
     :issued(worker, job) => "worker {worker} is given {trial_name(job, scenarios)}"
     :inherited(worker, job) =>
-      "worker {worker} inherits {trial_name(job, scenarios)} at case {job.trial.steps()}"
+      "worker {worker} inherits {trial_name(job, scenarios)} at case {job.trial.cases()}"
     :finished(worker, job) =>
-      "worker {worker} finishes {trial_name(job, scenarios)} at case {job.trial.steps()}"
+      "worker {worker} finishes {trial_name(job, scenarios)} at case {job.trial.cases()}"
     :went_silent(worker) => "worker {worker} has gone silent, and loses its trials"
     :stopped(scenario, trials) => "{scenarios[scenario].name} stops at trial {trials}"
     :worker_crashed(worker, back_at) => "worker {worker} crashes, and is down until {back_at}"

@@ -33,10 +33,10 @@ pub type Series {
   pub readonly scenario: Scenario,
   pub readonly results: List<People> = [],  // of trials 1, 2, 3 and so on
   pub readonly tally: Tally = Tally(),
-  pub readonly cases: Int = 0,        // that those trials followed
-  pub readonly range: Range? = none,  // of the results, if there are any and cover is wanted
-  ranking: Ranking = Ranking(),       // likewise
-  early: Map<Int, Finished> = Map(),  // by trial number, waiting for an earlier trial
+  pub readonly counted_cases: Int = 0,  // of those trials, and the only cases that can stop it
+  pub readonly range: Range? = none,    // of the results, if there are any and cover is wanted
+  ranking: Ranking = Ranking(),         // likewise
+  early: Map<Int, Finished> = Map(),    // by trial number, waiting for an earlier trial
 }
   // The results are those of an unbroken run of trials, from the first.
   claim every at, beds in @results { beds == true_beds(@scenario.model, at + 1) }
@@ -46,7 +46,7 @@ pub type Series {
   }
 
   // The cases are those of the same trials, once each.
-  claim @cases == cases_up_to(@scenario.model, @results.size)
+  claim @counted_cases == cases_up_to(@scenario.model, @results.size)
 
   // The tally has those results and no others.
   claim @tally.count == @results.size
@@ -77,7 +77,7 @@ pub fn Series.verdict(self) -> Verdict? {
   claim (result == :settled) == is_settled(@scenario, @results)
   claim if result == :settled { is_range_tight_spec(@scenario, @range) }
 
-  @tally.verdict(@scenario, @range, @cases)
+  @tally.verdict(@scenario, @range, @counted_cases)
 }
 
 pub fn Series.has_stopped(self) -> Bool { @verdict() is not none }
@@ -99,10 +99,10 @@ pub fn Series.record(edit self, trial: Trial) {
   if not @needs(trial.number) { return }
   @early[trial.number] = Finished {
     beds: trial.beds() else panic("the trial is finished"),
-    cases: trial.steps(),
+    cases: trial.cases(),
   }
 
-  while @tally.verdict(@scenario, @range, @cases) is none {
+  while @tally.verdict(@scenario, @range, @counted_cases) is none {
     invariant every number: Int {
       (number > @results.size and not @early.has(number))
         == ((old self).needs(number) and number != trial.number)
@@ -111,7 +111,7 @@ pub fn Series.record(edit self, trial: Trial) {
     Finished { beds, cases } = @early.swap_remove(@results.size + 1) else break
     @results.push(beds)
     @tally = @tally.plus(beds)
-    @cases += cases
+    @counted_cases += cases
     if @scenario.cover is some(wanted) {
       @ranking.add(beds)
       @range = @ranking.range(wanted.percent)
@@ -141,7 +141,7 @@ pub proof fn out_of_cases_is_earned(series: Series) {
   claim (scenario.margin is some(wanted) and series.tally.margin(scenario.model) > wanted)
     or (scenario.cover is some(wanted) and not cover.has_tight_range(wanted, series.results))
 
-  stopping.cut_short_is_loose(series.tally, scenario, series.range, series.cases)
+  stopping.cut_short_is_loose(series.tally, scenario, series.range, series.counted_cases)
 }
 
 // A limit on cases can only cut a row short, and then the row says so. Any other row is just what

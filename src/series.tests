@@ -20,10 +20,10 @@ test "a result doesn't count until every earlier one has" {
 test "a trial's cases count once, and only when its result does" {
   var series = Series(village_scenario(1))
   for number in [2, 4, 2] { series.finish(number) }
-  expect series.cases == 0
+  expect series.counted_cases == 0
 
   for number in [1, 1, 2] { series.finish(number) }
-  expect series.cases == cases_of(village, 1) + cases_of(village, 2)
+  expect series.counted_cases == cases_of(village, 1) + cases_of(village, 2)
 }
 
 test "order and repeats don't change where it stops" (first_to_arrive: List<u8>) {
@@ -53,7 +53,7 @@ test "order and repeats don't change where it runs out of cases" (
 test "quick trials don't crowd out slow ones, as they would in a plain average" {
   scenario = village_scenario(0.5)
   var trials = List.filled_by(500, at => finished_trial(village, at + 1))
-  trials.sort_by(trial => trial.steps())
+  trials.sort_by(trial => trial.cases())
 
   var series = Series(scenario)
   for trial in trials { series.record(trial) }

@@ -12,9 +12,9 @@ pub type Worker {
 pub fn Worker.new(id: WorkerId) -> Worker { Worker { id } }
 
 fn further_along(own: Job, ordered: Job) -> Job {
-  claim result.trial.steps() == max(own.trial.steps(), ordered.trial.steps())
+  claim result.trial.cases() == max(own.trial.cases(), ordered.trial.cases())
 
-  if ordered.trial.steps() > own.trial.steps() { ordered } else { own }
+  if ordered.trial.cases() > own.trial.cases() { ordered } else { own }
 }
 
 // New trials go behind the ones that it already has, so a stream of quick trials can't keep a slow
@@ -33,7 +33,7 @@ pub fn Worker.receive(edit self, orders: Orders) {
 
 fn Worker.is_idle(self) -> Bool { @jobs.all(job => job.trial.is_finished()) }
 
-// Does one tick's work, of up to `speed` steps. Returns a status to send if a heartbeat is due, or
+// Does one tick's work, of up to `speed` cases. Returns a status to send if a heartbeat is due, or
 // if it has just run out of work.
 pub fn Worker.tick(edit self, now: Tick, speed: Size) -> Status? {
   was_idle = @is_idle()

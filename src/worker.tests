@@ -1,8 +1,8 @@
 import ./helpers { progress, trial_after }
 
-// Each pair is a trial's number, and its saved steps.
+// Each pair is a trial's number, and its saved cases.
 fn orders_at(sent_at: Tick, trials: [(Int, Size)]) -> Orders {
-  jobs = trials.map(((number, steps)) => Job { scenario: 0, trial: trial_after(steps, number) })
+  jobs = trials.map(((number, cases)) => Job { scenario: 0, trial: trial_after(cases, number) })
   Orders { worker: 1, sent_at, jobs }
 }
 
