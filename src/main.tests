@@ -2,23 +2,31 @@
 import server/scenarios { CommandResult, run_command, start_command, write_file }
 import ./helpers { results_alone, village_scenario }
 
+const plain_header = "name,population,first_cases,spread,admitted_percent,margin"
+const cover_header = "{plain_header},cover_percent,cover_margin"
+
 // Everyone in "full" needs a bed, and nobody in "empty" does, so their rows can be worked out by
 // hand. The margin of "full" is 1.96 * 20 / sqrt(n * (n - 1)), which first drops below 1 at 40.
 const certain = """
-  name,population,first_cases,spread,admitted_percent,margin
+  {plain_header}
   full,20,20,1,100,1
   empty,20,1,2,0,0.5
   """
 
 // These take long enough for a few nodes to crash.
 const varied = """
-  name,population,first_cases,spread,admitted_percent,margin
+  {plain_header}
   village,60,1,1.8,25,0.15
   hamlet,20,1,1.2,50,0.15
   """
 
 fn with_tool(scene: fn()) {
   scenarios.run(main, autostart: false, files: [("certain", certain), ("varied", varied)], scene)
+}
+
+// Gives the tool a file with these rows, on standard input.
+fn run_rows(rows: [Str], options: Str = "", header: Str = plain_header) -> CommandResult {
+  run_command("- {options}", input: "{header}\n{rows.join("\n")}\n")
 }
 
 fn refusal(message: Str) -> CommandResult {
@@ -187,10 +195,10 @@ test "each option reaches its own part of the cluster" with scenarios {
 }
 
 test "adding or moving a row changes no other estimate" with scenarios {
-  [header, village, hamlet] = varied.lines() else panic("there are two scenarios")
+  [_, village, hamlet] = varied.lines() else panic("there are two scenarios")
   with_tool(() => {
     usual = run_command("varied").stdout.lines().map(line => "{line}")
-    moved = run_command("-", input: "{header}\nother,30,2,1.5,30,0.3\n{hamlet}\n{village}")
+    moved = run_rows(["other,30,2,1.5,30,0.3", hamlet, village])
     expect moved.stdout.lines()[2..] == [usual[2], usual[1]]
   })
 }
@@ -201,15 +209,10 @@ test "another seed gives other trials" with scenarios {
   })
 }
 
-fn run_with_cover(rows: [Str], options: Str = "") -> CommandResult {
-  header = "name,population,first_cases,spread,admitted_percent,margin,cover_percent,cover_margin"
-  run_command("- {options}", input: "{header}\n{rows.join("\n")}\n")
-}
-
 test "a row that asks for cover is told how many beds are enough" with scenarios {
   rows = ["severe,2000,1,2.20,8,1.00,95,1"]
   with_tool(() => {
-    result = run_with_cover(rows)
+    result = run_rows(rows, header: cover_header)
     expect result.exit_code == 0
     expect result.stdout == """
       scenario   beds  margin  wanted  cover  enough  range  within  trials  outcome
@@ -227,7 +230,7 @@ test "each row waits for just what it asks for, on a rough cluster" with scenari
     "exact,60,1,1.80,25,0.50,95,0",
   ]
   with_tool(() => {
-    result = run_with_cover(rows, "--workers 100 --loss 60 --crashes 20")
+    result = run_rows(rows, "--workers 100 --loss 60 --crashes 20", cover_header)
     expect result.exit_code == 0
     expect result.stdout == """
       scenario    beds  margin  wanted  cover  enough  range  within  trials  outcome
@@ -247,7 +250,7 @@ test "a row that runs out of trials shows its real range" with scenarios {
     "wide,60,1,1.80,25,,80,0",
   ]
   with_tool(() => {
-    result = run_with_cover(rows, "--max-trials 100")
+    result = run_rows(rows, "--max-trials 100", cover_header)
     expect result.exit_code == 1
     expect result.stdout == """
       scenario      beds  margin  wanted  cover  enough  range  within  trials  outcome
@@ -262,7 +265,7 @@ test "a row that runs out of trials shows its real range" with scenarios {
 test "a mean that isn't wanted may be loose, and a range waits for its upper end" with scenarios {
   rows = ["calm,1000000,5,0.50,5,,95,1", "no beds,50,1,2.00,0,0.01,99,0"]
   with_tool(() => {
-    result = run_with_cover(rows)
+    result = run_rows(rows, header: cover_header)
     expect result.exit_code == 0
     expect result.stdout == """
       scenario  beds  margin  wanted  cover  enough  range  within  trials  outcome
@@ -274,13 +277,9 @@ test "a mean that isn't wanted may be loose, and a range waits for its upper end
 }
 
 test "a run of luck may settle a range on the wrong side, as README.md warns" with scenarios {
-  file = """
-    name,population,first_cases,spread,admitted_percent,margin,cover_percent,cover_margin,NOTES
-    town,20000,1,1.35,50,,50,10,a run of luck
-
-    """
+  rows = ["town,20000,1,1.35,50,,50,10,a run of luck"]
   with_tool(() => {
-    result = run_command("- --seed 265", input: file)
+    result = run_rows(rows, "--seed 265", "{cover_header},NOTES")
     expect result.exit_code == 0
     expect result.stdout == """
       scenario   beds  margin  wanted  cover  enough  range  within  trials  outcome
@@ -292,13 +291,13 @@ test "a run of luck may settle a range on the wrong side, as README.md warns" wi
 
 test "columns for cover that no row fills change nothing, even in the trace" with scenarios {
   with_tool(() => {
-    result = run_with_cover(["village,60,1,1.8,25,0.5,,"], "--trace")
+    result = run_rows(["village,60,1,1.8,25,0.5,,"], "--trace", cover_header)
     expect result.stdout == """
       scenario  beds  margin  wanted  trials  outcome
       village   2.42    0.50    0.50    1-83  settled
 
       """
-    expect result == run_command("- --trace", input: "{varied.lines()[0]}\nvillage,60,1,1.8,25,0.5")
+    expect result == run_rows(["village,60,1,1.8,25,0.5"], "--trace")
   })
 }
 
@@ -315,16 +314,16 @@ fn village_list(trials: Size) -> Text {
 
 test "the list for a row with cover has trials 1 to N" with scenarios {
   with_tool(() => {
-    result = run_with_cover(["village,60,1,1.80,25,,50,2"], "--list")
+    result = run_rows(["village,60,1,1.80,25,,50,2"], "--list", cover_header)
     expect result.exit_code == 0 and result.stdout == village_list(30)
   })
 }
 
 test "a bad request for cover is refused" with scenarios {
   with_tool(() => {
-    expect run_with_cover(["village,60,1,1.8,25,0.5,95,"])
+    expect run_rows(["village,60,1,1.8,25,0.5,95,"], header: cover_header)
       == refusal(`"cover_margin: is empty, but cover_percent isn't, on line 2"`)
-    expect run_with_cover(["village,60,1,1.8,25,0.5,100,1"])
+    expect run_rows(["village,60,1,1.8,25,0.5,100,1"], header: cover_header)
       == refusal(`"cover_percent: has to be from 50 to 99, on line 2"`)
   })
 }
@@ -335,10 +334,6 @@ const clusters: List<Text> = [
   "",
   "--workers 40 --slowest 1 --loss 60 --repeats 50 --crashes 20",
 ]
-
-fn run_rows(rows: [Str], options: Str) -> CommandResult {
-  run_command("- {options}", input: "{varied.lines()[0]}\n{rows.join("\n")}\n")
-}
 
 const village_row = "village,60,1,1.80,25,0.50"
 const severe_row = "severe,2000,1,2.20,8,1.00"
@@ -372,9 +367,10 @@ test "each row has the whole limit, and the trial that reaches it counts" with s
 }
 
 test "a row gets its first 30 trials, however small the limit" with scenarios {
+  rows = ["village,60,1,1.80,25,,95,1", "empty,60,1,1.80,0,0.50,,"]
   options = "--max-cases 1 {each(clusters)}"
   with_tool(() => {
-    result = run_with_cover(["village,60,1,1.80,25,,95,1", "empty,60,1,1.80,0,0.50,,"], options)
+    result = run_rows(rows, options, cover_header)
     expect result.exit_code == 1
     expect result.stdout == """
       scenario  beds  margin  wanted  cover  enough  range  within  trials  outcome
@@ -470,23 +466,12 @@ test "bad input is refused" with scenarios {
 const line_break = "a cell holds a line break, or a quote isn't closed"
 
 test "ditto marks can't make a scenario vanish" with scenarios {
-  as_notes = """
-    name,population,first_cases,spread,admitted_percent,margin,notes
-    a,60,1,1.8,25,1,winter
-    b,60,1,1.9,25,1,"
-    c,2000,1,2.2,8,1,"
-
-    """
+  as_notes = ["a,60,1,1.8,25,1,winter", `b,60,1,1.9,25,1,"`, `c,2000,1,2.2,8,1,"`]
   as_names = ["a,60,1,1.8,25,1", `",60,1,1.9,25,1`, `",2000,1,2.2,8,1`]
   with_tool(() => {
-    expect run_command("-", input: as_notes) == refusal("{line_break}, on line 3")
+    expect run_rows(as_notes, header: "{plain_header},notes") == refusal("{line_break}, on line 3")
     expect run_rows(as_names, "--list") == refusal("{line_break}, on line 3")
   })
-}
-
-// Adds these columns to the six that every file has.
-fn run_with_columns(columns: Str, rows: [Str]) -> CommandResult {
-  run_command("-", input: "{varied.lines()[0]},{columns}\n{rows.join("\n")}\n")
 }
 
 test "a misspelled or blank header can't drop a request for cover" with scenarios {
@@ -495,18 +480,18 @@ test "a misspelled or blank header can't drop a request for cover" with scenario
   known = "name, population, first_cases, spread, admitted_percent, margin, cover_percent, "
     + "cover_margin and notes"
   with_tool(() => {
-    expect run_with_columns("Cover_Percent,Cover_Margin", [severe])
+    expect run_rows([severe], header: "{plain_header},Cover_Percent,Cover_Margin")
       == refusal("unknown column Cover_Percent (the columns are {known})")
-    expect run_with_columns("region", ["{village},"])
+    expect run_rows(["{village},"], header: "{plain_header},region")
       == refusal("unknown column region (the columns are {known})")
-    expect run_with_columns(",", ["{village},,", severe])
+    expect run_rows(["{village},,", severe], header: "{plain_header},,")
       == refusal("a cell is filled in a column that has no name, on line 3")
   })
 }
 
 test "notes and a spreadsheet's empty columns are ignored" with scenarios {
   lines = [
-    "Note 2,name,population,first_cases,spread,admitted_percent,margin, notes ,,",
+    "Note 2,{plain_header}, notes ,,",
     `winter,"north, ""old"" ward",60,1,1.8,25,0.5,"5"" of snow, then rain",,`,
     "",
     ",south,60,1,1.9,25,1,, ,",
@@ -554,7 +539,7 @@ test "the list keeps a name from running as a formula, and quotes a comma" with 
 
 test "a control character in a name doesn't reach the table" with scenarios {
   with_tool(() => {
-    result = run_rows(["north\u{1b}ward,60,1,1.8,25,0.5"], "")
+    result = run_rows(["north\u{1b}ward,60,1,1.8,25,0.5"])
     expect result.exit_code == 0
     expect result.stdout == """
       scenario    beds  margin  wanted  trials  outcome
@@ -566,21 +551,23 @@ test "a control character in a name doesn't reach the table" with scenarios {
 
 test "names that differ only in how an accent was typed are refused" with scenarios {
   with_tool(() => {
-    expect run_rows(["caf\u{e9},60,1,1.8,25,1", "cafe\u{301},60,1,1.9,25,1"], "")
+    expect run_rows(["caf\u{e9},60,1,1.8,25,1", "cafe\u{301},60,1,1.9,25,1"])
       == refusal("two scenarios are named \"cafe\u{301}\"")
   })
 }
 
 test "a CR inside quotes is a line break" with scenarios {
   with_tool(() => {
-    expect run_with_columns("notes", ["a,60,1,1.8,25,1,", "b,60,1,1.9,25,1,\"cold\rwet\""])
-      == refusal("{line_break}, on line 3")
+    expect run_rows(
+      ["a,60,1,1.8,25,1,", "b,60,1,1.9,25,1,\"cold\rwet\""],
+      header: "{plain_header},notes",
+    ) == refusal("{line_break}, on line 3")
   })
 }
 
 test "a filled cell under no name is reported before an earlier row's bad value" with scenarios {
   with_tool(() => {
-    expect run_with_columns("", ["a,60,61,1.8,25,1,", "b,60,1,1.8,25,1,x"])
+    expect run_rows(["a,60,61,1.8,25,1,", "b,60,1,1.8,25,1,x"], header: "{plain_header},")
       == refusal("a cell is filled in a column that has no name, on line 3")
   })
 }
