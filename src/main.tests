@@ -20,8 +20,17 @@ const varied = """
   hamlet,20,1,1.2,50,0.15
   """
 
+// README.md's first example.
+const sample = """
+  {plain_header}
+  mild,2000,3,0.9,5,0.25
+  seasonal,2000,2,1.4,5,0.25
+  severe,2000,1,2.2,8,1
+  """
+
 fn with_tool(scene: fn()) {
-  scenarios.run(main, autostart: false, files: [("certain", certain), ("varied", varied)], scene)
+  files: [(Str, [u8])] = [("certain", certain), ("varied", varied), ("sample", sample)]
+  scenarios.run(main, autostart: false, files: files, scene)
 }
 
 // Gives the tool a file with these rows, on standard input.
@@ -123,44 +132,40 @@ test "the summary adds up the trace" with scenarios {
     lines = result.stderr.lines()
     given = lines.count(line => line.contains(" is given "))
     used = lines.filter(line => line.contains(" stops at ")).sum(last_number)
-    inherited = lines.filter(line => line.contains(" inherits ")).map(last_number)
-    expect given > used and inherited.count(cases => cases > 0) > 1
+    expect given > used
 
-    [.., last_event, ticks, trials, messages, crashes, inheritance] =
-      lines else panic("there's no summary")
+    [.., last_event, ticks, trials, messages, crashes, _] = lines else panic("there's no summary")
     expect last_event.starts_with("tick {last_number(ticks)}: ")
     expect trials == "trials: {given} handed out, {used} used"
     expect crashes == "crashes: {lines.count(line => line.contains(" crashes, "))}"
-    expect inheritance
-      == "inherited: {inherited.size} times, with {inherited.sum()} cases already done"
     expect messages.words().filter_map(word => word.to_int()) is [sent, lost, 0]
       and 27 * sent < 100 * lost < 33 * sent
   })
 }
 
-test "the summary's counts are plain numbers with the right nouns, at any size" with scenarios {
-  (options, fewest, most, noun) = each(
-    ("--crashes 0 --loss 0", 0, 0, "times"),
-    ("--max-trials 30 --batch 1 --workers 2 --crashes 5", 1, 1, "time"),
-    ("--crashes 5", 2, 999, "times"),
-    ("--workers 100 --loss 60 --crashes 20", 1000, 9999, "times"),
+test "the summary counts what the trace shows was inherited, in plain numbers" with scenarios {
+  (command, times, noun, cases) = each(
+    ("varied --crashes 0 --loss 0", 0, "times", 0),
+    ("varied --max-trials 30 --batch 1 --workers 2 --crashes 5", 1, "time", 0),
+    ("varied --crashes 5", 24, "times", 49),
+    ("varied --slowest 1 --fastest 3 --crashes 5 --loss 30 --repeats 0", 284, "times", 1328),
+    ("varied --workers 100 --loss 60 --crashes 20", 2937, "times", 36),
+    ("sample --workers 100 --loss 60 --crashes 20", 14596, "times", 2049838),
   )
   with_tool(() => {
-    lines = run_command("varied --trace {options}").stderr.lines()
+    lines = run_command("{command} --trace").stderr.lines()
     inherited = lines.filter(line => line.contains(" inherits ")).map(last_number)
-    expect fewest <= inherited.size <= most
-    expect lines.last()
-      == "inherited: {inherited.size} {noun}, with {inherited.sum()} cases already done"
+    expect inherited.size == times and inherited.sum() == cases
+    expect lines.last() == "inherited: {times} {noun}, with {cases} cases already done"
     for word in lines.filter(line => not line.starts_with("tick ")).join(" ").words() {
       if word[0].is_digit() { expect word.to_int() is not none }
     }
   })
 }
 
-test "the summary says how many times trials were inherited" with scenarios {
-  rows = ["mild,2000,3,0.9,5,0.25", "seasonal,2000,2,1.4,5,0.25", "severe,2000,1,2.2,8,1"]
+test "a rough cluster gives README.md's first table" with scenarios {
   with_tool(() => {
-    result = run_rows(rows, "--workers 100 --loss 60 --crashes 20")
+    result = run_command("sample --workers 100 --loss 60 --crashes 20")
     expect result.exit_code == 0
     expect result.stdout == """
       scenario   beds  margin  wanted  trials  outcome
@@ -169,7 +174,6 @@ test "the summary says how many times trials were inherited" with scenarios {
       severe    28.40    1.00    1.00   1-579  settled
 
       """
-    expect result.stderr.lines().last() == "inherited: 14596 times, with 2049838 cases already done"
   })
 }
 
