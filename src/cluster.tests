@@ -1,6 +1,6 @@
 import ./clinic { Model, People }
 import ./helpers {
-  progress, range_by_hand, range_only, results_alone, stricken, village, village_scenario,
+  FewCases, progress, range_by_hand, range_only, results_alone, stricken, village, village_scenario,
   with_cover,
 }
 
@@ -57,8 +57,6 @@ test "whatever the cluster, N and the range are a lone runner's" (setup: SmallSe
     expect boards[at].series.range == range_by_hand(results, percent)
   }
 }
-
-type FewCases = Int where 1 <= it <= 3000
 
 test "whatever the cluster, a limit on cases stops each row where it would a lone runner" (
   setup: SmallSetup,

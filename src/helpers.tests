@@ -29,13 +29,16 @@ pub fn beds_of(model: Model, number: Int) -> People {
 pub fn cases_of(model: Model, number: Int) -> Int { finished_trial(model, number).cases() }
 
 pub fn village_scenario(margin: Margin, max_trials: MaxTrials = 1000) -> Scenario {
-  Scenario { name: "village", model: village, margin, max_trials }
+  Scenario { name: "village", model: village, margin, cover: none, max_trials, max_cases: none }
 }
+
+// A limit on cases that may stop the village, which reaches a margin of 0.5 after 2,715 cases.
+pub type FewCases = Int where 1 <= it <= 3000
 
 // It doesn't wait for its mean.
 pub fn range_only(percent: CoverPercent, margin: People, max_trials: MaxTrials = 1000) -> Scenario {
   cover = Cover { percent, margin }
-  Scenario { name: "village", model: village, margin: none, cover, max_trials }
+  Scenario { name: "village", model: village, margin: none, cover, max_trials, max_cases: none }
 }
 
 pub fn with_cover(scenario: Scenario, percent: CoverPercent, margin: People) -> Scenario {
@@ -64,7 +67,8 @@ pub fn range_by_hand(results: [People], percent: Int) -> Range {
 }
 
 fn settles_on_mean_alone(scenario: Scenario, tally: Tally) -> Bool {
-  scenario.margin is none or tally.verdict(Scenario { ..scenario, cover: none }) == :settled
+  scenario.margin is none
+    or tally.verdict(Scenario { ..scenario, cover: none }, none, 0) == :settled
 }
 
 fn is_range_tight_by_hand(scenario: Scenario, results: [People]) -> Bool {

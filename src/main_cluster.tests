@@ -53,7 +53,7 @@ test "each option reaches its own part of the cluster" with scenarios {
     seed: 11,
   }
 
-  direct = cluster.run(scenario_file.parse(varied, 12, 100), setup, (_, _) => {})
+  direct = cluster.run(scenario_file.parse(varied, 12, 100, none), setup, (_, _) => {})
   speeds = "--workers 2 --slowest 3 --fastest 4 --batch 5"
   faults = "--loss 6 --repeats 7 --delay 8 --crashes 9 --downtime 10 --fault-seed 11"
   with_tool(() => {

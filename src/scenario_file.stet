@@ -113,7 +113,7 @@ pub fn parse(
   bytes: [u8],
   seed: Int,
   max_trials: MaxTrials,
-  max_cases: MaxCases? = none,
+  max_cases: MaxCases?,
 ) -> List<Scenario> {
   text = bytes.utf8() else fail Problem.not_utf8
   check_lines(text)

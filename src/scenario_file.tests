@@ -2,13 +2,17 @@ import ./helpers { range_only, village_scenario, with_cover }
 
 const header = "name,population,first_cases,spread,admitted_percent,margin\n"
 
+fn scenarios_in(text: Str) -> List<Scenario> {
+  parse(text, seed: 1, max_trials: 1000, max_cases: none)
+}
+
 fn complaint(text: Str) -> Text {
-  _ = parse(text, 1, 1000) catch e { return "{e}" }
+  _ = scenarios_in(text) catch e { return "{e}" }
   "accepted"
 }
 
 test "each row is a scenario" {
-  expect parse("{header}village,60,1,1.8,25,0.5\n\"a, b\", 60, 1, 1.80, 25, 2", 1, 1000)
+  expect scenarios_in("{header}village,60,1,1.8,25,0.5\n\"a, b\", 60, 1, 1.80, 25, 2")
     == [village_scenario(0.5), Scenario { ..village_scenario(2), name: "a, b" }]
 }
 
@@ -46,7 +50,7 @@ const cover_header = "{header.trim()},cover_percent,cover_margin\n"
 
 test "a row may ask for cover, and then may leave its margin blank" {
   rows = ["0.5,,", "0.5, , ", "0.5,50,0", " ,99,1000000"]
-  expect rows.flat_map(row => parse("{cover_header}village,60,1,1.8,25,{row}", 1, 1000)) == [
+  expect rows.flat_map(row => scenarios_in("{cover_header}village,60,1,1.8,25,{row}")) == [
     village_scenario(0.5),
     village_scenario(0.5),
     with_cover(village_scenario(0.5), 50, 0),
@@ -79,7 +83,7 @@ test "a bad request for cover is refused, with its column and its line" {
 test "a column for cover that's missing counts as blank, but the margin's has to be there" {
   (given, missing) = each(("cover_percent", "cover_margin"), ("cover_margin", "cover_percent"))
   start = "{header.trim()},{given}\nvillage,60,1,1.8,25,0.5,"
-  expect parse(start, 1, 1000) == [village_scenario(0.5)]
+  expect scenarios_in(start) == [village_scenario(0.5)]
   expect complaint("{start}95") == "{missing}: is empty, but {given} isn't, on line 2"
   expect complaint("{cover_header.replace(",margin", "")}a,60,1,1.8,25,95,1")
     == "margin: there's no column with this name, on line 1"
@@ -180,7 +184,7 @@ test "each line is a scenario, or the first that isn't is named" (first: Line, r
   if broken_at is some(line) {
     expect complaint(text) == "a cell holds a line break, or a quote isn't closed, on line {line}"
   } else {
-    expect parse(text, 1, 1000).map(row => (row.name, Int(row.model.population))) == expected
+    expect scenarios_in(text).map(row => (row.name, Int(row.model.population))) == expected
   }
 }
 
@@ -191,7 +195,7 @@ test "wherever quotes are typed, a file that's accepted has lost no row" {
   first = "{each_quoting("a")},11,1,1,1,1,{each_quoting("x")}"
   second = "{each_quoting("b")},22,1,1,1,1,{each_quoting("x")}"
   text = "{header.trim()},notes\n{first}{each("\n", "\r\n", "\r")}{second}\n"
-  found = parse(text, 1, 1000) catch _ { return }
+  found = scenarios_in(text) catch _ { return }
   expect found.map(row => (row.name, Int(row.model.population))) == [("a", 11), ("b", 22)]
 }
 
@@ -270,7 +274,7 @@ test "another column is ignored just if it's for notes, or has nothing at all" (
   } else if Set.of(names).size < names.size {
     expect complaint(text) == "two columns have the same name, on line 1"
   } else {
-    expect parse(text, 1, 1000) == parse("{header}a,9,1,1,1,1\nb,8,1,1,1,1", 1, 1000)
+    expect scenarios_in(text) == scenarios_in("{header}a,9,1,1,1,1\nb,8,1,1,1,1")
   }
 }
 
@@ -290,6 +294,6 @@ test "in a file that's accepted, changing any cell but a note changes the scenar
     "{header.trim()}{more_names},{heading}\na,9,1,1,1,1{more_cells},?"
   }
 
-  found = parse(text.replace("?", "60"), 1, 1000) catch _ { return }
-  expect parse(text.replace("?", "70"), 1, 1000) != found
+  found = scenarios_in(text.replace("?", "60")) catch _ { return }
+  expect scenarios_in(text.replace("?", "70")) != found
 }

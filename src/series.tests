@@ -1,7 +1,7 @@
 import ./clinic { Model }
 import ./exact { truly_enough }
 import ./helpers {
-  beds_of, cases_of, finished_trial, range_by_hand, range_only, results_alone, village,
+  FewCases, beds_of, cases_of, finished_trial, range_by_hand, range_only, results_alone, village,
   village_scenario, with_cover,
 }
 
@@ -26,28 +26,26 @@ test "a trial's cases count once, and only when its result does" {
   expect series.counted_cases == cases_of(village, 1) + cases_of(village, 2)
 }
 
-test "order and repeats don't change where it stops" (first_to_arrive: List<u8>) {
-  scenario = village_scenario(each(0.1, 0.7), max_trials: 100)
+// These trials arrive first, and then trials 150 down to 1. The series has to have stopped by then.
+fn fed_out_of_order(scenario: Scenario, first_to_arrive: [u8]) -> Series {
   var series = Series(scenario)
   for number in first_to_arrive { series.finish(number) }
-  for number in reverse 1..101 { series.finish(number) }
+  for number in reverse 1..=150 { series.finish(number) }
   expect series.has_stopped()
-  expect series.results == results_alone(scenario)
+  series
 }
 
-// Without a limit, these village trials settle after 2,715 cases.
-type FewCases = Int where 1 <= it <= 3000
+test "order and repeats don't change where it stops" (first_to_arrive: List<u8>) {
+  scenario = village_scenario(each(0.1, 0.7), max_trials: 100)
+  expect fed_out_of_order(scenario, first_to_arrive).results == results_alone(scenario)
+}
 
 test "order and repeats don't change where it runs out of cases" (
   first_to_arrive: List<u8>,
   max_cases: FewCases,
 ) {
   scenario = Scenario { ..village_scenario(0.5, each(50, 100)), max_cases }
-  var series = Series(scenario)
-  for number in first_to_arrive { series.finish(number) }
-  for number in reverse 1..101 { series.finish(number) }
-  expect series.has_stopped()
-  expect series.results == results_alone(scenario)
+  expect fed_out_of_order(scenario, first_to_arrive).results == results_alone(scenario)
 }
 
 test "quick trials don't crowd out slow ones, as they would in a plain average" {
@@ -72,10 +70,7 @@ test "with cover, it stops where sorting by hand would, whatever the order" (
   percent: cover.CoverPercent,
 ) {
   scenario = Scenario { ..range_only(percent, each(0, 1, 2), 150), margin: each(none, 0.5, 5) }
-  var series = Series(scenario)
-  for number in first_to_arrive { series.finish(number) }
-  for number in reverse 1..151 { series.finish(number) }
-  expect series.has_stopped()
+  series = fed_out_of_order(scenario, first_to_arrive)
   expect series.results == results_alone(scenario)
   expect series.range == range_by_hand(series.results, percent)
 }

@@ -26,9 +26,9 @@ pub data Scenario {
   name: Text,
   model: Model,
   margin: Margin?,  // none if it doesn't wait for its mean
-  cover: Cover? = none,
+  cover: Cover?,
   max_trials: MaxTrials,
-  max_cases: MaxCases? = none,
+  max_cases: MaxCases?,
 } where margin is not none or cover is not none
 
 // The sums of some trials' results.
@@ -139,7 +139,7 @@ pub type Verdict = settled | out_of_trials | out_of_cases
 
 // Returns none if the scenario needs more trials. `range` is that of the same trials, if the
 // scenario asks for cover and has any, and `cases` is how many they followed.
-pub fn Tally.verdict(self, scenario: Scenario, range: Range? = none, cases: Int = 0) -> Verdict? {
+pub fn Tally.verdict(self, scenario: Scenario, range: Range?, cases: Int) -> Verdict? {
   claim (result == :settled)
     == (@count >= 30
       and is_mean_tight_spec(scenario, @count, @total, @squares)

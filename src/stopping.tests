@@ -4,6 +4,9 @@ import ./helpers {
   with_cover,
 }
 
+// For a scenario with no cover, and no limit on cases.
+fn Tally.verdict_on_mean(self, scenario: Scenario) -> Verdict? { @verdict(scenario, none, 0) }
+
 // The margin as a textbook would work it out, with the village's surge of 15 beds.
 fn textbook_margin(results: [People]) -> F64 {
   count = F64(results.size)
@@ -19,38 +22,38 @@ test "the margin is the textbook's, and is the tightest that settles" (drawn: [u
   margin = tally.margin(village)
   excess = F64(margin.units) / 100.0 - textbook_margin(results)
   expect -1e-9 < excess < 0.01
-  expect tally.verdict(village_scenario(margin)) == :settled
-  expect tally.verdict(village_scenario(margin - 0.01)) is none
+  expect tally.verdict_on_mean(village_scenario(margin)) == :settled
+  expect tally.verdict_on_mean(village_scenario(margin - 0.01)) is none
 }
 
 test "nothing settles before the 30th trial" {
-  expect repeated(4, each(0..30)).verdict(village_scenario(1000)) is none
-  expect repeated(4, 30).verdict(village_scenario(1000)) == :settled
+  expect repeated(4, each(0..30)).verdict_on_mean(village_scenario(1000)) is none
+  expect repeated(4, 30).verdict_on_mean(village_scenario(1000)) == :settled
 }
 
 test "a streak of zeros isn't taken for a precise answer" {
   // 1.96 * 15 / sqrt(n * (n - 1)) first drops below 0.1 at 295.
-  expect repeated(0, 294).verdict(village_scenario(0.1)) is none
-  expect repeated(0, 295).verdict(village_scenario(0.1)) == :settled
+  expect repeated(0, 294).verdict_on_mean(village_scenario(0.1)) is none
+  expect repeated(0, 295).verdict_on_mean(village_scenario(0.1)) == :settled
 }
 
 test "the last trial allowed stops a scenario, and may still settle it" {
-  expect repeated(0, 39).verdict(village_scenario(0.1, 40)) is none
-  expect repeated(0, 40).verdict(village_scenario(0.1, 40)) == :out_of_trials
-  expect repeated(0, 295).verdict(village_scenario(0.1, 295)) == :settled
+  expect repeated(0, 39).verdict_on_mean(village_scenario(0.1, 40)) is none
+  expect repeated(0, 40).verdict_on_mean(village_scenario(0.1, 40)) == :out_of_trials
+  expect repeated(0, 295).verdict_on_mean(village_scenario(0.1, 295)) == :settled
 }
 
 test "the limit on cases stops a scenario from its 30th trial on, if nothing else does" {
   scenario = Scenario { ..village_scenario(0.1, 400), max_cases: 500 }
-  expect repeated(0, 30).verdict(scenario, cases: 499) is none
+  expect repeated(0, 30).verdict(scenario, none, 499) is none
 
   cases = each(500, 501, 1_000_000_000_000)
-  expect repeated(0, 29).verdict(scenario, cases: cases) is none
-  expect repeated(0, 30).verdict(scenario, cases: cases) == :out_of_cases
-  expect repeated(0, 295).verdict(scenario, cases: cases) == :settled
-  expect repeated(0, 40).verdict(Scenario { ..scenario, max_trials: 40 }, cases: cases)
+  expect repeated(0, 29).verdict(scenario, none, cases) is none
+  expect repeated(0, 30).verdict(scenario, none, cases) == :out_of_cases
+  expect repeated(0, 295).verdict(scenario, none, cases) == :settled
+  expect repeated(0, 40).verdict(Scenario { ..scenario, max_trials: 40 }, none, cases)
     == :out_of_trials
-  expect repeated(0, 30).verdict(village_scenario(0.1), cases: cases) is none
+  expect repeated(0, 30).verdict(village_scenario(0.1), none, cases) is none
 }
 
 test "a range is tight only if it has both ends, and each is near enough" {
@@ -64,21 +67,21 @@ test "a range is tight only if it has both ends, and each is near enough" {
 test "with cover, the mean and the range both have to be tight, from the 30th trial on" {
   scenario = with_cover(village_scenario(0.1, 400), 75, 1)
   tight = Range { low: 3, enough: 4, high: 5 }
-  expect repeated(4, 295).verdict(scenario, tight) == :settled
-  expect repeated(4, 400).verdict(scenario, tight) == :settled
-  expect repeated(4, 294).verdict(scenario, tight) is none
-  expect repeated(4, 29).verdict(Scenario { ..scenario, margin: 1000 }, tight) is none
+  expect repeated(4, 295).verdict(scenario, tight, cases: 0) == :settled
+  expect repeated(4, 400).verdict(scenario, tight, cases: 0) == :settled
+  expect repeated(4, 294).verdict(scenario, tight, cases: 0) is none
+  expect repeated(4, 29).verdict(Scenario { ..scenario, margin: 1000 }, tight, cases: 0) is none
 
   wide = each(Range { ..tight, low: 2 }, Range { ..tight, high: 6 }, Range { ..tight, high: none })
-  expect repeated(4, 295).verdict(scenario, wide) is none
-  expect repeated(4, 400).verdict(scenario, wide) == :out_of_trials
+  expect repeated(4, 295).verdict(scenario, wide, cases: 0) is none
+  expect repeated(4, 400).verdict(scenario, wide, cases: 0) == :out_of_trials
 }
 
 test "with no margin, only the range is waited for, but still from the 30th trial on" {
   tight = Range { low: 3, enough: 4, high: 5 }
-  expect repeated(4, 29).verdict(range_only(75, 1), tight) is none
-  expect repeated(4, 30).verdict(range_only(75, 1), tight) == :settled
-  expect repeated(4, 30).verdict(range_only(75, 0), tight) is none
+  expect repeated(4, 29).verdict(range_only(75, 1), tight, cases: 0) is none
+  expect repeated(4, 30).verdict(range_only(75, 1), tight, cases: 0) == :settled
+  expect repeated(4, 30).verdict(range_only(75, 0), tight, cases: 0) is none
 }
 
 test "the mean is rounded to the nearest hundredth" {
@@ -88,10 +91,10 @@ test "the mean is rounded to the nearest hundredth" {
 
 test "the largest numbers fit" {
   model = Model { ..village, population: 1_000_000, admitted_percent: 100 }
-  scenario = Scenario { name: "", model, margin: 1_000_000, max_trials: 1_000_000 }
+  scenario = Scenario { ..village_scenario(1_000_000, max_trials: 1_000_000), model }
   half_full = Tally { count: 1_000_000, total: 500_000_000_000, squares: 500_000_000_000_000_000 }
-  expect half_full.verdict(scenario) == :settled
-  expect half_full.verdict(Scenario { ..scenario, margin: 0.01 }) == :out_of_trials
+  expect half_full.verdict_on_mean(scenario) == :settled
+  expect half_full.verdict_on_mean(Scenario { ..scenario, margin: 0.01 }) == :out_of_trials
   expect half_full.mean() == 500_000 and half_full.margin(model) == 980.01
   expect tally_of([0, 1_000_000]).margin(model) == 1_697_409.80
 }
@@ -105,7 +108,7 @@ test "the village's estimates are within the wanted margin of a long run at leas
   for seed in 2..202 {
     scenario = Scenario { ..village_scenario(0.5), model: Model { ..village, seed } }
     var tally = Tally()
-    while tally.verdict(scenario) is none {
+    while tally.verdict_on_mean(scenario) is none {
       tally = tally.plus(beds_of(scenario.model, tally.count + 1))
     }
 
