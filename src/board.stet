@@ -66,7 +66,6 @@ pub fn Board.can_issue(self) -> Bool {
     == (not @series.has_stopped()
       and @issued < min(@series.scenario.max_trials, 2 * @series.results.size + 60)
       and not stopping.is_out_of_cases_spec(@series.scenario, @issued, @saved_cases))
-  claim if @series.has_stopped() { not result }
 
   @series.needs(@issued + 1)
     and @issued < @series.scenario.max_trials
