@@ -2,15 +2,13 @@
 # Checks README.md's example of a range that settles on the wrong side. It takes about five minutes:
 #   stet build -o tmp/forecast && PROGRAM=tmp/forecast slow/luck.sh
 set -eu
-header=name,population,first_cases,spread,admitted_percent,margin,cover_percent,cover_margin
+. "$(dirname "$0")/../test/helpers.sh"
 
-# Takes the margin and the options. The cluster can't change the output, so this is a quick one.
+# Takes the margin and the options.
 town() {
   margin=$1
   shift
-  printf '%s\n' $header "town,20000,1,1.35,50,$margin,50,10" |
-    "$PROGRAM" - --slowest 100000 --fastest 100000 --batch 20 --crashes 0 "$@" 2> /dev/null |
-    tail -n +2
+  quick_forecast $cover_header "town,20000,1,1.35,50,$margin,50,10" "$@"
 }
 
 # The beds that are enough in half of a long run, and the percentages that need few and many.

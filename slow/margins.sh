@@ -2,28 +2,18 @@
 # Checks README.md's table of how often a margin holds the truth. It takes a few minutes:
 #   stet build -o tmp/forecast && PROGRAM=tmp/forecast slow/margins.sh
 set -eu
-header=name,population,first_cases,spread,admitted_percent,margin
-
-# Prints a scenario's row of the estimates. The cluster can't change it, so this is a quick one.
-estimate() {
-  row=$1
-  shift
-  printf '%s\n' $header "$row" |
-    "$PROGRAM" - --slowest 100000 --fastest 100000 --batch 20 --crashes 0 "$@" 2> /dev/null |
-    tail -n 1
-}
+. "$(dirname "$0")/../test/helpers.sh"
 
 # The mean of a million trials, with a seed that isn't counted below, for a town that's too large
 # for src/exact.tests. --list has the results before any rounding.
 long_run() {
-  printf '%s\n' $header "${1%,*},0.01" |
-    "$PROGRAM" - --seed 0 --max-trials 1000000 --slowest 100000 --fastest 100000 --list 2> /dev/null |
-    awk -F, 'NR > 1 { total += $3 } END { print total / (NR - 1) }'
+  quick_forecast $plain_header "${1%,*},0.01" --seed 0 --max-trials 1000000 --list |
+    awk -F, '{ total += $3 } END { print total / NR }'
 }
 
 # Takes a scenario, its true mean, and for how many of 1,000 seeds its margin should hold that.
 check() {
-  held=$(for seed in $(seq 1000); do estimate "$1" --seed "$seed"; done |
+  held=$(for seed in $(seq 1000); do quick_forecast $plain_header "$1" --seed "$seed"; done |
     awk -v truth="$2" '$2 - $3 <= truth && truth <= $2 + $3 { held++ } END { print held + 0 }')
   echo "$1: the truth is $2, and was held $held times"
   test "$held" = "$3" || failed=1

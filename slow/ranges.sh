@@ -2,28 +2,20 @@
 # Checks README.md's table of how often a range holds the truth. It takes about six minutes:
 #   stet build -o tmp/forecast && PROGRAM=tmp/forecast slow/ranges.sh
 set -eu
-header=name,population,first_cases,spread,admitted_percent,margin,cover_percent,cover_margin
-
-# Takes a row and the options. The cluster can't change the output, so this is a quick one.
-forecast() {
-  row=$1
-  shift
-  printf '%s\n' $header "$row" |
-    "$PROGRAM" - --slowest 100000 --fastest 100000 --batch 20 --crashes 0 "$@" 2> /dev/null
-}
+. "$(dirname "$0")/../test/helpers.sh"
 
 # The beds that are enough in $2% of a million trials, for a town that's too large for
 # src/exact.tests. A run may settle sooner, so this goes through seeds that aren't counted below.
 long_run() {
   for seed in $(seq 1001 2000); do
-    forecast "$1,0.01,," --seed "$seed" --list | tail -n +2 || break
+    quick_forecast $cover_header "$1,0.01,," --seed "$seed" --list || break
   done | head -n 1000000 | cut -d, -f3 | sort -n | sed -n "$(($2 * 10000))p"
 }
 
 # Takes a scenario, the beds that are truly enough, for how many of 1,000 seeds its range should
 # hold that, and for how many it should settle.
 check() {
-  counts=$(for seed in $(seq 1000); do forecast "$1" --seed "$seed" | tail -n 1; done |
+  counts=$(for seed in $(seq 1000); do quick_forecast $cover_header "$1" --seed "$seed"; done |
     awk -v truth="$2" '
       { split($7, ends, "-") }
       ends[1] <= truth && (ends[2] == "?" || truth <= ends[2]) { held++ }

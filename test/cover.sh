@@ -2,18 +2,15 @@
 # Asking for cover has to add little time, and give what sorting the list would. This compares
 # processor times, so it doesn't depend on the machine or its load.
 set -eu
-header=name,population,first_cases,spread,admitted_percent,margin,cover_percent,cover_margin
+. "$(dirname "$0")/helpers.sh"
 
 # Takes a row that runs out of trials, and the options. Writes the output to `out`, and prints how
 # many milliseconds that took.
 forecast() (
   row=$1
   shift
-  code=0
-  printf '%s\n' $header "$row" | "$PROGRAM" - "$@" > out 2> summary || code=$?
-  test $code = 1 || exit
-  times > used
-  awk -F '[ms ]+' 'NR == 2 { printf "%d", 1000 * (60 * ($1 + $3) + $2 + $4) }' used
+  printf '%s\n' $cover_header "$row" | exits_with 1 "$PROGRAM" - "$@" > out 2> summary || exit
+  print_processor_ms
 )
 
 # Takes a town, and how many trials to run.
@@ -36,6 +33,6 @@ forecast tiny,80,1,2,100,0.01,95,0 --max-trials 1000000 --workers 100 > /dev/nul
 grep -q " 95%  *$2  *$1-$3  *0  1-1000000  out of trials\$" out
 
 # The most beds that a trial can need.
-printf '%s\n' $header city,1000000,1000000,0,100,,50,0 |
+printf '%s\n' $cover_header city,1000000,1000000,0,100,,50,0 |
   "$PROGRAM" - --slowest 100000 --fastest 100000 > out
 grep -q ' 50%  1000000  1000000-1000000  *0  *1-30  settled$' out

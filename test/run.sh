@@ -1,12 +1,9 @@
 #!/bin/sh
 # Runs the built program, $PROGRAM, on very different clusters, and compares its estimates.
 set -eu
+. "$(dirname "$0")/helpers.sh"
 
-cat > scenarios.csv <<END
-name,population,first_cases,spread,admitted_percent,margin
-mild,2000,3,0.9,5,0.25
-severe,2000,1,2.2,8,1
-END
+printf '%s\n' $plain_header mild,2000,3,0.9,5,0.25 severe,2000,1,2.2,8,1 > scenarios.csv
 
 "$PROGRAM" scenarios.csv --workers 1 --loss 0 --repeats 0 --delay 1 --crashes 0 > calm
 test "$(grep -c 'settled$' calm)" = 2
@@ -17,14 +14,10 @@ for seed in 1 2 3; do
   diff calm rough
 done
 
-code=0
-"$PROGRAM" missing.csv 2> err || code=$?
-test $code = 2
+exits_with 2 "$PROGRAM" missing.csv 2> err
 grep -q 'no such file or folder' err
 
 if [ -w /dev/full ]; then
-  code=0
-  "$PROGRAM" scenarios.csv > /dev/full 2> err || code=$?
-  test $code = 3
+  exits_with 3 "$PROGRAM" scenarios.csv > /dev/full 2> err
   grep -q 'the output is incomplete' err
 fi

@@ -3,7 +3,7 @@
 # So no work may grow with the number of scenarios, whether it's done for each trial, each message
 # or each tick. This compares processor times, so it doesn't depend on the machine or its load.
 set -eu
-header=name,population,first_cases,spread,admitted_percent,margin
+. "$(dirname "$0")/helpers.sh"
 
 # Forecasts each file of rows in the folder $1. Writes the estimates to $1.table, and prints how
 # many milliseconds that took.
@@ -11,11 +11,10 @@ forecast_each() (
   folder=$1
   shift
   for rows in "$folder"/*; do
-    { echo $header; cat "$rows"; } | "$PROGRAM" - "$@" > table 2> summary || exit
+    { echo $plain_header; cat "$rows"; } | "$PROGRAM" - "$@" > table 2> summary || exit
     tail -n +2 table
   done > "$folder.table"
-  times > used
-  awk -F '[ms ]+' 'NR == 2 { printf "%d", 1000 * (60 * ($1 + $3) + $2 + $4) }' used
+  print_processor_ms
 )
 
 # Takes a title and the options, and reads the rows from standard input.
