@@ -253,7 +253,7 @@ The coordinator, whatever crashes and whichever messages arrive:
 - That the outbreak follows the model, against a plain version and against exact means.
 - How often a margin or a range holds the truth. slow/margins.sh and slow/ranges.sh check the tables
   above, and the ordinary tests check three of their rows.
-- How often the mean number of beds is too few, in test/short.sh.
+- How often the mean number of beds is too few, in test/mean_is_too_few.sh.
 - How often `town` settles on the wrong side, and that a longer run shows it, in slow/luck.sh.
 - That a file of many scenarios takes about as long as its parts would, and that asking for cover
   adds little time.

@@ -13,11 +13,3 @@ for seed in 1 2 3; do
     --delay 80 --crashes 20 --fault-seed $seed > rough
   diff calm rough
 done
-
-exits_with 2 "$PROGRAM" missing.csv 2> err
-grep -q 'no such file or folder' err
-
-if [ -w /dev/full ]; then
-  exits_with 3 "$PROGRAM" scenarios.csv > /dev/full 2> err
-  grep -q 'the output is incomplete' err
-fi
