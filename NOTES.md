@@ -34,7 +34,7 @@
   character they hold, or how an accent was typed. Case counts.
 - A file with several mistakes is refused for the first of the earliest kind in this list:
   1. It isn't UTF-8.
-  2. A line has a stray quote, or a cell holds a line break.
+  2. A line has a stray quote or CR, or a cell holds a line break.
   3. A column is unknown.
   4. A cell is filled in a column that has no name.
   5. A column is missing or repeated.

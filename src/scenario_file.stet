@@ -64,6 +64,24 @@ pub Problem is Shown {
   }
 }
 
+// A file with several mistakes is refused for the one that's found first. Each step here goes
+// through the whole file before the next begins, so their order decides which that is, and merging
+// two would change it. The file's shape comes before its values, since a stray quote or a
+// misspelled header would otherwise be reported as some cell's bad value. NOTES.md lists the order.
+pub fn parse(
+  bytes: [u8],
+  seed: Int,
+  max_trials: MaxTrials,
+  max_cases: MaxCases?,
+) -> List<Scenario> {
+  text = bytes.utf8() else fail Problem.not_utf8
+  check_lines(text)
+  check_columns(text)
+  rows = read_rows(text)
+  check_names(rows)
+  rows.map(row => row.scenario(seed, max_trials, max_cases))
+}
+
 // A row is one line. CSV lets a quoted cell run on, so that two ditto marks would swallow the rows
 // between them. Here each line has to be CSV by itself.
 fn check_lines(text: Str) {
@@ -108,29 +126,22 @@ fn check_columns(text: Str) {
   }
 }
 
-// Every scenario gets the same seed, so its estimate doesn't depend on its place in the file.
-pub fn parse(
-  bytes: [u8],
-  seed: Int,
-  max_trials: MaxTrials,
-  max_cases: MaxCases?,
-) -> List<Scenario> {
-  text = bytes.utf8() else fail Problem.not_utf8
-  check_lines(text)
-  check_columns(text)
-
+// Refuses a column that's missing or repeated, then the first bad row, and then a file with none.
+fn read_rows(text: Str) -> List<Row> {
   options = csv.RecordOptions { allow_missing: ["cover_percent", "cover_margin"], trim_cells: true }
   rows = csv.decode<Row>(text, ',', options)
   if rows.is_empty() { fail Problem.no_scenarios }
-
-  var names = Set<Text>()
-  for row in rows {
-    if not names.add(appearance(row.name)) { fail Problem.repeated_name(row.name) }
-  }
-
-  rows.map(row => row.scenario(seed, max_trials, max_cases))
+  rows
 }
 
+fn check_names(rows: [Row]) {
+  var seen = Set<Text>()
+  for row in rows {
+    if not seen.add(appearance(row.name)) { fail Problem.repeated_name(row.name) }
+  }
+}
+
+// Every scenario gets the same seed, so its estimate doesn't depend on its place in the file.
 fn Row.scenario(self, seed: Int, max_trials: MaxTrials, max_cases: MaxCases?) -> Scenario {
   model = Model {
     population: @population,

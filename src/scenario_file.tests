@@ -46,6 +46,30 @@ test "a file needs every column, some scenarios, and a different name for each" 
   expect complaint("{header}a,9,1,1,1,1\na,8,1,1,1,1") == "two scenarios are named a"
 }
 
+test "of several mistakes, the earliest kind is reported, even if it's on the last line" {
+  // Each step adds a mistake of an earlier kind, and keeps the others.
+  var top = "{header.trim()},", rows = "a,9,1,1,1,1,\na,8,1,1,1,1,"
+  expect complaint("{top}\n{rows}") == "two scenarios are named a"
+
+  rows += "\nb,9,10,1,1,1,"
+  expect complaint("{top}\n{rows}") == "first_cases has to be from 1 to the population, on line 4"
+
+  top = top.replace("spread", "notes")
+  expect complaint("{top}\n{rows}")
+    == "spread: there's no column with this name (no field matches 'notes' or ''), on line 1"
+
+  rows += "\nc,9,1,1,1,1,filled"
+  expect complaint("{top}\n{rows}") == "a cell is filled in a column that has no name, on line 5"
+
+  top = top.replace("notes", "region")
+  expect complaint("{top}\n{rows}").starts_with("unknown column region ")
+
+  rows += "\n\""
+  expect complaint("{top}\n{rows}")
+    == "a cell holds a line break, or a quote isn't closed, on line 6"
+  expect parse(concat(["{top}\n{rows}\n".bytes, [0xe9]]), 1, 1000, none) fails Problem.not_utf8
+}
+
 const cover_header = "{header.trim()},cover_percent,cover_margin\n"
 
 test "a row may ask for cover, and then may leave its margin blank" {
