@@ -22,7 +22,8 @@ options. Try these:
     tmp/forecast scenarios.csv --list     # each trial behind the estimates, as CSV
 
 The exit code is 0 if every scenario settled, 1 if one reached `--max-trials` or `--max-cases`
-first, 2 for bad input, and 3 if the output couldn't be written.
+first, 2 for bad input, and 3 if the table or the list couldn't be written. `--help` to a full disk
+exits with 101.
 
 ## Scenarios
 
@@ -150,7 +151,11 @@ tenth of a second without them.
   limit.
 - **A row that's out of cases can lean high,** since the trial that reaches the limit tends to be a
   busy one. That shows when there are few trials, and a few of them have most of the cases:
-  `rare,2000,1,1.05,50,0.01` with a limit of 3,000 was about 5% high, on average over 3,000 seeds.
+  `r,1000000,1,1.01,50,0.01` with `--max-cases 30000` averaged 5.67 beds over 2,000 seeds, and a
+  million trials give about 4.5, so it was 25% high.
+- **An extreme cluster can take gigabytes.** `m,1000000,1,0,100,0.01,99,0` with
+  `--max-trials 1000000 --workers 1000 --batch 100 --delay 1000 --repeats 100` used 4 GB, and 89 MB
+  without the last two options.
 
 ## How far to trust a margin
 
@@ -172,7 +177,8 @@ These counts are for the seeds 1 to 1,000, with the mean and the margin as they'
 - **At a margin of 0.01, it can fall well short.** The mean is rounded to a hundredth, which can
   move it by half of that margin. At 0.02, it can still fall a little short.
 - **Where a surge is only a bed or so, the mean also leans low,** because a run of quiet trials
-  stops sooner. `tiny` with a margin of 0.1 is about 2% low on average.
+  stops sooner. `t,1,1,0,5,0.07` averaged 0.04 beds over 2,000 seeds, and the truth is 0.05, so it
+  was 20% low.
 
 The small towns' true means are worked out from the model's probabilities, and the others are the
 means of long runs, of up to a million trials. So 95% isn't guaranteed, and these counts aren't
@@ -248,8 +254,8 @@ The coordinator, whatever crashes and whichever messages arrive:
   in which trials of the same number are inherited.
 - How loose a scenario is, against a textbook's formula that counts the trials that are still out,
   and the measure for a range in NOTES.md.
-- That `--max-cases` counts the cases that the trace shows. How long they take, and how far a row
-  that's out of cases leans, were measured by hand.
+- That `--max-cases` counts the cases that the trace shows. Time and memory were measured by hand.
+- How far a mean can lean, in test/leans.sh.
 - That the outbreak follows the model, against a plain version and against exact means.
 - How often a margin or a range holds the truth. slow/margins.sh and slow/ranges.sh check the tables
   above, and the ordinary tests check three of their rows.

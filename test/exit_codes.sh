@@ -10,4 +10,6 @@ grep -q 'no such file or folder' err
 if [ -w /dev/full ]; then
   exits_with 3 "$PROGRAM" scenarios.csv > /dev/full 2> err
   grep -q 'the output is incomplete' err
+  exits_with 3 "$PROGRAM" scenarios.csv --list > /dev/full 2> err
+  exits_with 101 "$PROGRAM" --help > /dev/full 2> err
 fi
