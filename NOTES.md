@@ -36,7 +36,7 @@
   1. It isn't UTF-8.
   2. A line has a stray quote or CR, or a cell holds a line break.
   3. A column is unknown.
-  4. A cell is filled in a column that has no name.
+  4. A cell is filled in a column that has no name. The message gives that cell's line.
   5. A column is missing or repeated.
   6. A row has a bad value, or the wrong number of cells.
   7. There are no scenarios, or two have the same name.

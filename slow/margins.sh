@@ -1,5 +1,5 @@
 #!/bin/sh
-# Checks README.md's table of how often a margin holds the truth. It takes a few minutes:
+# Checks MEASUREMENTS.md's table of how often a margin holds the truth. It takes a few minutes:
 #   stet build -o tmp/forecast && PROGRAM=tmp/forecast slow/margins.sh
 set -eu
 . "$(dirname "$0")/../test/helpers.sh"

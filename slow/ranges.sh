@@ -1,5 +1,5 @@
 #!/bin/sh
-# Checks README.md's table of how often a range holds the truth. It takes about six minutes:
+# Checks MEASUREMENTS.md's table of how often a range holds the truth. It takes about six minutes:
 #   stet build -o tmp/forecast && PROGRAM=tmp/forecast slow/ranges.sh
 set -eu
 . "$(dirname "$0")/../test/helpers.sh"

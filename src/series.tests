@@ -105,7 +105,7 @@ fn times_held(scenario: Scenario, truth: Int) -> Int {
   held
 }
 
-// README.md gives these figures, and slow/ranges.sh checks the whole of its table.
+// MEASUREMENTS.md gives these figures, and slow/ranges.sh checks the whole of its table.
 test "the village's range nearly always holds the truth" {
   set_time_limit(120s)
   expect truly_enough(village, 75) == 4 and truly_enough(village, 95) == 5

@@ -131,7 +131,7 @@ fn times_held(model: Model, margin: Margin) -> Int {
   held
 }
 
-// README.md gives these counts, and slow/margins.sh checks the rest of its table.
+// MEASUREMENTS.md gives these counts, and slow/margins.sh checks the rest of its table.
 test "how often a margin holds the truth depends on the scenario" {
   set_time_limit(120s)
   expect (true_mean(tiny) - 0.31946).abs() < 1e-5 and (true_mean(village) - 2.48726).abs() < 1e-5

@@ -11,7 +11,8 @@ average() {
 
 high=r,1000000,1,1.01,50,0.01
 test "$(average $high --max-cases 30000)" = 5.67
-test "$(quick_forecast $plain_header $high --max-trials 1000000 | awk '{ printf "%.1f", $2 }')" = 4.5
+truth=$(quick_forecast $plain_header $high --max-trials 1000000 | awk '{ printf "%.1f", $2 }')
+test "$truth" = 4.5
 
 # Its one case needs a bed 5 times in 100, so the truth is 0.05.
 test "$(average t,1,1,0,5,0.07)" = 0.04

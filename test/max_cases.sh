@@ -2,9 +2,9 @@
 # Runs README.md's example of --max-cases. Without the limit, it would take about ten minutes.
 set -eu
 . "$(dirname "$0")/helpers.sh"
-printf '%s\n' $plain_header city,1000000,10,1.5,5,5 village,60,1,1.8,25,0.5 > towns.csv
+cp "$(dirname "$0")/../examples/city.csv" .
 
-exits_with 1 timeout 120 "$PROGRAM" towns.csv --max-cases 100000000 --trace > table 2> trace
+exits_with 1 timeout 120 "$PROGRAM" city.csv --max-cases 100000000 --trace > table 2> trace
 diff table - <<END
 scenario     beds  margin  wanted  trials  outcome
 city      3149.23  571.50    5.00   1-172  out of cases
@@ -18,6 +18,6 @@ grep ' finishes city #' trace | tr -d '#' | awk '
   END { exit !(before < 100000000 && before + last >= 100000000) }'
 
 # Here many more trials finish ahead of their turn, and the table is the same.
-exits_with 1 timeout 120 "$PROGRAM" towns.csv --max-cases 100000000 \
+exits_with 1 timeout 120 "$PROGRAM" city.csv --max-cases 100000000 \
   --workers 100 --fastest 5000 --crashes 5 > rough 2> summary
 diff table rough

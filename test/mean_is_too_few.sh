@@ -1,5 +1,5 @@
 #!/bin/sh
-# Checks README.md's figures for how often a clinic with the mean number of beds is short.
+# Checks MEASUREMENTS.md's figures for how often a clinic with the mean number of beds is short.
 set -eu
 . "$(dirname "$0")/helpers.sh"
 
